@@ -81,11 +81,3 @@ pub fn Tally.gap(self) -> Size {
   fewest = min(@first_wins, min(@second_wins, @third_wins))
   most - fewest
 }
-
-// A tie goes to the lower number, since the catalog lists milder bonuses first.
-pub fn Tally.is_fairer_than(self, other: Tally) -> Bool {
-  // Every comparison in the program is between equal numbers of games.
-  proved require @games == other.games
-
-  @gap() < other.gap() or (@gap() == other.gap() and @variant < other.variant)
-}

@@ -22,14 +22,3 @@ test "the gap is between the best seat and the worst" (seed: Seed, variant: Vari
   wins = Seat.all.map(seat => winners.count(each => each == seat)).sorted()
   expect tally.gap() == wins[2] - wins[0]
 }
-
-test "the smaller gap is fairer, and a tie goes to the milder bonus" {
-  mild = played(1, 3, 500)
-  lopsided = played(1, 1023, 500)
-  expect mild.is_fairer_than(lopsided) and not lopsided.is_fairer_than(mild)
-
-  // After one game, every gap is 1.
-  expect played(1, 3, 1).is_fairer_than(played(1, 4, 1))
-  expect not played(1, 4, 1).is_fairer_than(played(1, 3, 1))
-  expect not mild.is_fairer_than(mild)
-}
