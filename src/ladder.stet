@@ -1,0 +1,134 @@
+// The stages, and each variant's saved tally and place on them.
+import ./stage { OneIn, Promotion, Stage }
+import ./tally { Seed, Tally }
+import ./variants { Variant }
+
+pub type VariantCount = Int where 1 <= it <= variants.catalog_size
+
+// Eleven stages can halve the whole catalog down to one variant.
+pub type StageCount = Int where 1 <= it <= 11
+
+// With the other limits, this keeps every game's number within a Size.
+pub type BatchSize = Int where 1 <= it <= 1_000_000
+
+pub data Plan {
+  seed: Seed,
+  variants: VariantCount,  // The playtest tries this many from the start of the catalog.
+  stages: StageCount,
+  first_batch: BatchSize,
+  keep_one_in: OneIn,  // Each batch is also this many times as long as the one before.
+}
+
+// A trial's stage is the one that it's playing, or that it has finished and is paused at.
+pub data Trial { stage: Size, saved: Tally }
+
+pub type Ladder { pub readonly stages: List<Stage>, pub readonly trials: List<Trial> }
+  claim is_consistent(@stages, @trials)
+
+  // Nobody who has earned a promotion is kept waiting for it.
+  claim every at in 0..@stages.size - 1 { @stages[at].is_settled() }
+
+spec fn is_consistent(stages: [Stage], trials: [Trial]) -> Bool {
+  trials.size <= variants.catalog_size
+    and (every j in 0..stages.size, i in 0..j { stages[i].games < stages[j].games })
+    and (every rung in stages, entry in rung.finished { entry.variant < trials.size })
+    and every variant, trial in trials { is_in_place(trial, variant, stages) }
+}
+
+// A trial has been promoted from each stage below its own and from no other, has no games beyond
+// its own stage, and is ranked at just those stages whose games it has played.
+spec fn is_in_place(trial: Trial, variant: Variant, stages: [Stage]) -> Bool {
+  trial.saved.variant == variant
+    and trial.stage < stages.size
+    and trial.saved.games <= stages[trial.stage].games
+    and every at, rung in stages {
+      rung.has_promoted(variant) == (at < trial.stage)
+        and rung.has_finished(variant) == (trial.saved.games >= rung.games)
+    }
+}
+
+pub fn Ladder.new(plan: Plan) -> Ladder {
+  claim result.trials.size == plan.variants and result.stages.size == plan.stages
+
+  var stages = List<Stage>(), batch: Size = plan.first_batch, games: Size = 0
+  for _ in 0..plan.stages {
+    if not stages.is_empty() { batch *= plan.keep_one_in }
+    games += batch
+    stages.push(Stage(games, plan.keep_one_in))
+  }
+
+  trials = List.filled_by(plan.variants, at => Trial { stage: 0, saved: Tally(plan.seed, at) })
+  Ladder { stages, trials }
+}
+
+// How many games the variant's tally will have at the end of its present batch.
+pub fn Ladder.goal(self, variant: Variant) -> Size { @stages[@trials[variant].stage].games }
+
+pub type Outcome =
+  | stale  // The tally had no game that was still needed.
+  | saved
+  | finished(stage: Size, promotions: List<Promotion>)
+
+// Takes in a tally from any machine, however late it is and however often it comes. A tally always
+// starts at game 0, so a longer one replaces the saved one, and nothing is ever added up.
+pub fn Ladder.record(edit self, report: Tally) -> Outcome {
+  require report.variant < @trials.size
+  spec before = old @trials[report.variant]
+  claim (result is not :stale)
+    == (before.saved.games < report.games <= (old self).goal(report.variant))
+  claim if result is :stale { self == old self } else { @trials[report.variant].saved == report }
+
+  // No variant is lost, demoted or set back.
+  claim @trials.size == old @trials.size
+  claim every variant, trial in old @trials {
+    @trials[variant].stage >= trial.stage and @trials[variant].saved.games >= trial.saved.games
+  }
+
+  at = @trials[report.variant].stage
+  goal = @goal(report.variant)
+  if report.games <= @trials[report.variant].saved.games or report.games > goal { return :stale }
+
+  @trials[report.variant].saved = report
+  if report.games < goal { return :saved }
+
+  @stages[at].finish(report)
+  if at == @stages.size - 1 { return :finished(at, []) }
+  :finished(at, promote_all(edit @stages, edit @trials, at))
+}
+
+fn promote_all(edit stages: List<Stage>, edit trials: List<Trial>, at: Size) -> List<Promotion> {
+  proved require at + 1 < stages.size and is_consistent(stages, trials)
+  claim is_consistent(stages, trials)
+  claim stages == (old stages).with_item_at(at, stages[at]) and stages[at].is_settled()
+  claim has_only_climbed(old trials, trials)
+
+  var promotions = List<Promotion>()
+  loop {
+    invariant is_consistent(stages, trials) and has_only_climbed(old trials, trials)
+    invariant stages.size == old stages.size
+    invariant stages == (old stages).with_item_at(at, stages[at])
+
+    promotion = stages[at].promote_next() else return promotions
+    trials[promotion.variant].stage += 1
+    promotions.push(promotion)
+  }
+}
+
+spec fn has_only_climbed(before: [Trial], after: [Trial]) -> Bool {
+  after.size == before.size and every at, trial in before {
+    after[at].saved == trial.saved and after[at].stage >= trial.stage
+  }
+}
+
+// Every variant that has finished a batch, leaders first. One that went further leads one that
+// stopped sooner, so gaps from different stages are never compared.
+pub fn Ladder.standings(self) -> List<Tally> {
+  var standings = List<Tally>(), listed = Set<Variant>()
+  for rung in reverse @stages {
+    for entry in rung.ranking() {
+      if listed.add(entry.variant) { standings.push(entry) }
+    }
+  }
+
+  standings
+}
