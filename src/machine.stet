@@ -1,0 +1,70 @@
+// The rules that an office machine follows. It keeps nothing on disk, so a crash leaves a new one.
+import ./messages { Batch, Order, Report, Request }
+import ./tally { Tally }
+
+// A machine plays in rounds, and reports after each, so that a crash costs little.
+const round_games = 25
+const ask_interval = 3s
+
+pub type Activity = asking(Request) | playing(Batch)
+
+pub type Machine {
+  game_time: Duration,
+  pub readonly activity: Activity,
+  pub readonly wake_at: Duration,  // When its round ends, or it next asks for work.
+}
+
+pub fn Machine.boot(game_time: Duration, now: Duration) -> Machine {
+  request = Request { free_since: now, finished: none }
+  Machine { game_time, activity: :asking(request), wake_at: now }
+}
+
+// How many games the next round of this batch has.
+pub fn round_size(batch: Batch) -> Size {
+  claim 1 <= result <= batch.goal - batch.tally.games
+
+  min(round_games, batch.goal - batch.tally.games)
+}
+
+fn Machine.start_round(edit self, now: Duration, batch: Batch) {
+  @activity = :playing(batch)
+  @wake_at = now + @game_time * round_size(batch)
+}
+
+// Call this at `wake_at`. It returns the message to send.
+pub fn Machine.wake(edit self, now: Duration) -> Report {
+  match @activity {
+    :asking(request) => {
+      @wake_at = now + ask_interval
+      :ready(request)
+    }
+    :playing(batch) => @play_round(now, batch)
+  }
+}
+
+// The machine doesn't wait to hear that a report has arrived, since the next one covers its games.
+fn Machine.play_round(edit self, now: Duration, batch: Batch) -> Report {
+  var tally = batch.tally
+  tally.play_until(tally.games + round_size(batch))
+  if tally.games < batch.goal {
+    @start_round(now, Batch { ..batch, tally })
+    return :progress(tally)
+  }
+
+  request = Request { free_since: now, finished: tally }
+  @activity = :asking(request)
+  @wake_at = now + ask_interval
+  :ready(request)
+}
+
+pub fn Machine.receive(edit self, now: Duration, order: Order) {
+  match order {
+    :play(batch, free_since) => if @activity is :asking(request)
+        and request.free_since == free_since {
+      @start_round(now, batch)
+    }
+    :stop(variant) => if @activity is :playing(batch) and batch.tally.variant == variant {
+      self = Machine.boot(@game_time, now)
+    }
+  }
+}
