@@ -64,6 +64,18 @@ pub fn Ladder.new(plan: Plan) -> Ladder {
 // How many games the variant's tally will have at the end of its present batch.
 pub fn Ladder.goal(self, variant: Variant) -> Size { @stages[@trials[variant].stage].games }
 
+// A paused variant has finished its batch, and gets no more games unless it's promoted.
+pub fn Ladder.is_paused(self, variant: Variant) -> Bool {
+  @trials[variant].saved.games == @goal(variant)
+}
+
+pub fn Ladder.is_complete(self) -> Bool {
+  // The playtest isn't over until every variant is ranked at each stage that it has reached.
+  claim result == every variant, trial in @trials { @stages[trial.stage].has_finished(variant) }
+
+  @trials.all(trial => trial.saved.games == @stages[trial.stage].games)
+}
+
 pub type Outcome =
   | stale  // The tally had no game that was still needed.
   | saved

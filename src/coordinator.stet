@@ -1,0 +1,120 @@
+// The rules that the coordinator follows. It keeps the ladder, and leases each unfinished batch to
+// a machine. Leases only save work: the ladder stays right even if two machines play one batch.
+import random
+import ./ladder { Ladder, Plan }
+import ./messages { Batch, MachineId, Order, Report, Request }
+import ./stage { Promotion }
+import ./tally { Tally }
+import ./variants { Variant }
+
+// A batch may move to another machine once its holder has been silent for this long.
+const lease_time = 30s
+
+type Lease { holder: MachineId, expires: Duration }
+
+pub type Coordinator {
+  pub readonly ladder: Ladder,
+  starting_order: List<Variant>,
+  leases: Map<Variant, Lease> = Map(),
+}
+
+pub type Decision =
+  | ranked(stage: Size, tally: Tally)
+  | promoted(stage: Size, promotion: Promotion)
+  | assigned(Batch)
+  | moved(variant: Variant, from: MachineId)
+
+// The order goes to the machine that reported. The decisions are only for onlookers.
+pub data Response { order: Order? = none, decisions: List<Decision> = [] }
+
+// The variants start in a random order, or the first promotions would all go to the mildest.
+pub fn Coordinator.new(plan: Plan, edit rng: random.Rng) -> Coordinator {
+  var starting_order = List<Variant>()
+  for variant in 0..plan.variants { starting_order.push(variant) }
+  rng.shuffle(edit starting_order)
+  Coordinator { ladder: Ladder(plan), starting_order }
+}
+
+pub fn Coordinator.receive(
+  edit self,
+  now: Duration,
+  sender: MachineId,
+  report: Report,
+) -> Response {
+  var decisions = List<Decision>()
+  order = match report {
+    :progress(tally) => {
+      @record(tally, edit decisions)
+      @renew_or_stop(now, sender, tally.variant)
+    }
+    :ready(request) => {
+      if request.finished is some(tally) { @record(tally, edit decisions) }
+      @assign(now, sender, request, edit decisions)
+    }
+  }
+
+  Response { order, decisions }
+}
+
+fn Coordinator.record(edit self, tally: Tally, edit decisions: List<Decision>) {
+  :finished(at, promotions) = @ladder.record(tally) else return
+  _ = @leases.swap_remove(tally.variant)
+  decisions.push(:ranked(at, tally))
+  for promotion in promotions { decisions.push(:promoted(at, promotion)) }
+}
+
+fn Coordinator.renew_or_stop(
+  edit self,
+  now: Duration,
+  sender: MachineId,
+  variant: Variant,
+) -> Order? {
+  edit lease = @leases.get(variant) else return :stop(variant)
+  if lease.holder != sender { return :stop(variant) }
+  lease.expires = now + lease_time
+  none
+}
+
+// If there's no work, there's no answer, and the machine asks again later.
+fn Coordinator.assign(
+  edit self,
+  now: Duration,
+  sender: MachineId,
+  request: Request,
+  edit decisions: List<Decision>,
+) -> Order? {
+  variant = try @choose(now, sender)
+  earlier = @leases.put(variant, Lease { holder: sender, expires: now + lease_time })
+  if earlier is some(lease) and lease.holder != sender {
+    decisions.push(:moved(variant, lease.holder))
+  }
+
+  batch = Batch { tally: @ladder.trials[variant].saved, goal: @ladder.goal(variant) }
+  decisions.push(:assigned(batch))
+  :play(batch, request.free_since)
+}
+
+// Why a machine may have a batch. An earlier case is served first.
+type Opening =
+  | already_held  // The machine has crashed, or its order was lost.
+  | unheld
+
+fn Coordinator.opening(self, now: Duration, sender: MachineId, variant: Variant) -> Opening? {
+  if @ladder.is_paused(variant) { return none }
+  lease = @leases.get(variant) else return :unheld
+  if lease.holder == sender { return :already_held }
+  if now >= lease.expires { :unheld } else { none }
+}
+
+// Prefers a later stage, and then a tally with more games, so that new variants come last.
+fn Coordinator.choose(self, now: Duration, sender: MachineId) -> Variant? {
+  offers = @starting_order.filter_map(variant => {
+    opening = try @opening(now, sender, variant)
+    trial = @ladder.trials[variant]
+    Offer { variant, priority: (Int(opening), -trial.stage, -trial.saved.games) }
+  })
+
+  offers.min_by(offer => offer.priority)?.variant
+}
+
+type Offer { variant: Variant, priority: (Int, Int, Int) }
