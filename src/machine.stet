@@ -2,8 +2,6 @@
 import ./messages { Batch, Order, Report, Request }
 import ./tally { Tally }
 
-// A machine plays in rounds, and reports after each, so that a crash costs little.
-const round_games = 25
 const ask_interval = 3s
 
 pub type Activity = asking(Request) | playing(Batch)
@@ -19,16 +17,9 @@ pub fn Machine.boot(game_time: Duration, now: Duration) -> Machine {
   Machine { game_time, activity: :asking(request), wake_at: now }
 }
 
-// How many games the next round of this batch has.
-pub fn round_size(batch: Batch) -> Size {
-  claim 1 <= result <= batch.goal - batch.tally.games
-
-  min(round_games, batch.goal - batch.tally.games)
-}
-
 fn Machine.start_round(edit self, now: Duration, batch: Batch) {
   @activity = :playing(batch)
-  @wake_at = now + @game_time * round_size(batch)
+  @wake_at = now + @game_time * batch.round_size()
 }
 
 // Call this at `wake_at`. It returns the message to send.
@@ -45,7 +36,7 @@ pub fn Machine.wake(edit self, now: Duration) -> Report {
 // The machine doesn't wait to hear that a report has arrived, since the next one covers its games.
 fn Machine.play_round(edit self, now: Duration, batch: Batch) -> Report {
   var tally = batch.tally
-  tally.play_until(tally.games + round_size(batch))
+  tally.play_until(tally.games + batch.round_size())
   if tally.games < batch.goal {
     @start_round(now, Batch { ..batch, tally })
     return :progress(tally)

@@ -8,6 +8,16 @@ pub type MachineId = Size
 // The work of taking a tally on until it has `goal` games.
 pub data Batch { tally: Tally, goal: Size } where tally.games < goal
 
+// A machine plays a batch in rounds, and reports after each, so that a crash costs little.
+const round_games = 25
+
+// How many games the batch's next round has.
+pub fn Batch.round_size(self) -> Size {
+  claim 1 <= result <= @goal - @tally.games
+
+  min(round_games, @goal - @tally.games)
+}
+
 pub data Request {
   free_since: Duration,  // The answer repeats this, to tell it from an answer to an older request.
   finished: Tally?,      // The machine's last batch, which it repeats until it has new work.

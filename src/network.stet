@@ -1,8 +1,9 @@
 // The simulated office network, which loses, repeats, delays and so reorders messages.
 import random
 
-// A fault that always happened would never let the playtest end, and one close to that takes ages.
-pub type Percent = Int where 0 <= it <= 90
+// The faults multiply. With all of them at 75, one round takes thousands of tries to get through,
+// and at 90 it takes a million, so that an ordinary playtest would seem to hang.
+pub type Percent = Int where 0 <= it <= 75
 
 // Each is the chance that it happens to a message.
 pub data NetworkFaults { lost: Percent = 0, repeated: Percent = 0, late: Percent = 0 }

@@ -1,0 +1,168 @@
+// Runs the coordinator and the machines on the simulated network. They share nothing but messages.
+import random
+import ./coordinator { Coordinator, Decision }
+import ./ladder { Ladder, Plan }
+import ./machine { Machine }
+import ./messages { MachineId, Order, Report }
+import ./network { Network, NetworkFaults, Percent, Traffic }
+import ./timeline { Timeline }
+import ./variants { Variant }
+
+// More machines than variants could never all be busy.
+pub type MachineCount = Int where 1 <= it <= variants.catalog_size
+
+pub data Conditions {
+  machines: MachineCount,
+  crashes: Percent = 0,  // The chance that a machine crashes as it's about to send a message.
+  network: NetworkFaults = NetworkFaults {},
+}
+
+pub type Event =
+  | played(variant: Variant, first_game: Size, games: Size)
+  | crashed
+  | restarted
+  | decided(Decision)  // The coordinator decided this on hearing from the machine.
+
+pub data Entry { time: Duration, machine: MachineId, event: Event }
+
+// What the work cost. No node knows all of this, since a crash takes its games with it.
+pub data Costs {
+  games_played: List<Int>,  // For each variant, this includes games that were lost or played twice.
+  crashes: Int = 0,
+  moves: Int = 0,
+}
+
+pub data Playtest { ladder: Ladder, costs: Costs, traffic: Traffic, elapsed: Duration }
+
+type Due =
+  | wake(MachineId)
+  | restart(MachineId)
+  | report(MachineId, Report)
+  | order(MachineId, Order)
+
+// A desk has no machine while that is down.
+type Desk { game_time: Duration, machine: Machine? }
+
+type Office {
+  coordinator: Coordinator,
+  desks: List<Desk>,
+  network: Network,
+  timeline: Timeline<Due>,
+  crash_chance: Percent,
+  rng: random.Rng,
+  unseen: List<Entry> = [],
+}
+
+// Runs a whole playtest, and shows each event to `observe` as it happens.
+pub fn run(plan: Plan, conditions: Conditions, observe: fn(Entry)) -> Playtest {
+  claim result.ladder.is_complete()
+
+  var office = Office(plan, conditions)
+  var costs = Costs { games_played: List.filled(plan.variants, 0) }
+  while not office.coordinator.ladder.is_complete() {
+    office.step()
+    for entry in office.unseen {
+      costs.count(entry.event)
+      observe(entry)
+    }
+
+    office.unseen.clear()
+  }
+
+  Playtest {
+    ladder: office.coordinator.ladder,
+    costs,
+    traffic: office.network.traffic,
+    elapsed: office.timeline.now,
+  }
+}
+
+fn Costs.count(edit self, event: Event) {
+  match event {
+    :played(variant, _, games) => @games_played[variant] += games
+    :crashed => @crashes += 1
+    :decided(:moved(_, _)) => @moves += 1
+    :restarted | :decided(_) => {}
+  }
+}
+
+fn Office.new(plan: Plan, conditions: Conditions) -> Office {
+  // The dice use only seeds from 0 up, so these numbers are unrelated to any game's.
+  var rng = random.new(-1 - Int(plan.seed)), timeline = Timeline.new<Due>(), desks = List<Desk>()
+  coordinator = Coordinator(plan, edit rng)
+  network = Network(conditions.network, random.new(rng.next()))
+  for id in 0..conditions.machines {
+    game_time = draw_game_time(id, edit rng)
+    desks.push(Desk { game_time, machine: Machine.boot(game_time, 0s) })
+    timeline.schedule(0s, :wake(id))
+  }
+
+  Office { coordinator, desks, network, timeline, crash_chance: conditions.crashes, rng }
+}
+
+// Every fourth machine is an old one, and ten times as slow.
+fn draw_game_time(id: MachineId, edit rng: random.Rng) -> Duration {
+  Duration.from_ms(rng.between(40, 100)) * if id % 4 == 3 { 10 } else { 1 }
+}
+
+fn Office.step(edit self) {
+  due = @timeline.advance() else panic("each machine always has a wake or a restart due")
+  match due {
+    :wake(id) => @wake(id)
+    :restart(id) => @restart(id)
+    :report(id, report) => @deliver_report(id, report)
+    :order(id, order) => @deliver_order(id, order)
+  }
+}
+
+fn Office.wake(edit self, id: MachineId) {
+  now = @timeline.now
+  var machine = @desks[id].machine else return
+  if machine.wake_at != now { return }  // An order or a crash has changed its plans.
+
+  if machine.activity is :playing(batch) {
+    @note(id, :played(batch.tally.variant, batch.tally.games, batch.round_size()))
+  }
+
+  report = machine.wake(now)
+  if network.happens(@crash_chance, edit @rng) { return @crash(id) }
+  @seat(id, machine)
+  for delay in @network.send() { @timeline.schedule(now + delay, :report(id, report)) }
+}
+
+fn Office.crash(edit self, id: MachineId) {
+  @desks[id].machine = none
+  @timeline.schedule(@timeline.now + Duration.from_seconds(@rng.between(10, 120)), :restart(id))
+  @note(id, :crashed)
+}
+
+fn Office.restart(edit self, id: MachineId) {
+  @seat(id, Machine.boot(@desks[id].game_time, @timeline.now))
+  @note(id, :restarted)
+}
+
+fn Office.deliver_report(edit self, id: MachineId, report: Report) {
+  response = @coordinator.receive(@timeline.now, id, report)
+  for decision in response.decisions { @note(id, :decided(decision)) }
+  order = response.order else return
+  for delay in @network.send() { @timeline.schedule(@timeline.now + delay, :order(id, order)) }
+}
+
+fn Office.deliver_order(edit self, id: MachineId, order: Order) {
+  var machine = @desks[id].machine else return
+  machine.receive(@timeline.now, order)
+  @seat(id, machine)
+}
+
+// Stores a machine's new state, and sets its alarm if that has changed.
+fn Office.seat(edit self, id: MachineId, take machine: Machine) {
+  if @desks[id].machine?.wake_at != machine.wake_at {
+    @timeline.schedule(machine.wake_at, :wake(id))
+  }
+
+  @desks[id].machine = machine
+}
+
+fn Office.note(edit self, machine: MachineId, event: Event) {
+  @unseen.push(Entry { time: @timeline.now, machine, event })
+}

@@ -1,0 +1,124 @@
+import ./race { Seat }
+import ./stage { Promotion }
+import ./tally { Tally }
+
+const small = Plan { seed: 1, variants: 30, stages: 3, first_batch: 40, keep_one_in: 3 }
+
+const stormy = Conditions {
+  machines: 6,
+  crashes: 20,
+  network: NetworkFaults { lost: 30, repeated: 30, late: 30 },
+}
+
+fn run_with_log(plan: Plan, conditions: Conditions) -> (Playtest, List<Entry>) {
+  var log = List<Entry>()
+  playtest = run(plan, conditions, entry => log.push(entry))
+  (playtest, log)
+}
+
+// Plays the variant's first games afresh, in one place, and returns their gap.
+fn check_tally(plan: Plan, counted: Tally, games: Int) -> Int {
+  winners = List.filled_by(games, game => tally.winner(plan.seed, counted.variant, game))
+  wins = Seat.all.map(seat => winners.count(winner => winner == seat))
+  expect counted.games == games and Seat.all.map(seat => Int(counted.wins(seat))) == wins
+  wins.sorted()[2] - wins.sorted()[0]
+}
+
+fn games_by_end_of(plan: Plan, at: Int) -> Int {
+  List.filled_by(at + 1, step => plan.first_batch * Int(plan.keep_one_in).pow(step)).sum()
+}
+
+// Checks a whole run against the spec's rules, from its events alone.
+fn audit(plan: Plan, conditions: Conditions) -> Playtest {
+  (playtest, log) = run_with_log(plan, conditions)
+  var fields = List.filled(plan.stages, List<(Int, Int)>())
+  var reached = List.filled(plan.variants, 0), owed = List<(Int, Promotion)>()
+  var played = Set<(Int, Int)>(), spent = List.filled(plan.variants, 0)
+  for entry in log {
+    if entry.event is not :decided(:promoted(_, _)) { expect owed.is_empty() }
+    match entry.event {
+      :played(variant, first_game, games) => {
+        expect first_game + games <= games_by_end_of(plan, reached[variant])
+        for game in first_game..first_game + games { played.add((variant, game)) }
+        spent[variant] += games
+      }
+      :decided(:ranked(at, counted)) => {
+        expect at == reached[counted.variant]
+        expect fields[at].all(((_, variant)) => variant != counted.variant)
+        for game in 0..counted.games { expect played.has((counted.variant, game)) }
+        fields[at].push((check_tally(plan, counted, games_by_end_of(plan, at)), counted.variant))
+        fields[at].sort()
+        among = fields[at].size
+        for place, (_, variant) in fields[at][..among / plan.keep_one_in] {
+          if reached[variant] == at and at + 1 < plan.stages {
+            owed.push((at, Promotion { variant, rank: place + 1, among }))
+          }
+        }
+      }
+      :decided(:promoted(at, promotion)) => {
+        expect owed.first() == (at, promotion)
+        _ = owed.remove(0)
+        reached[promotion.variant] += 1
+      }
+      else => {}
+    }
+  }
+
+  expect owed.is_empty() and playtest.costs.games_played == spent
+  expect playtest.ladder.standings().size == plan.variants
+  for counted in playtest.ladder.standings() {
+    _ = check_tally(plan, counted, games_by_end_of(plan, reached[counted.variant]))
+  }
+
+  playtest
+}
+
+type Few = Int where 1 <= it <= 16
+type Short = Int where 1 <= it <= 60
+type Steps = Int where 1 <= it <= 3
+type Fraction = Int where 2 <= it <= 4
+type Chance = Int where 0 <= it <= 50
+
+test "any office follows the rules, and finishes" (
+  seed: u32,
+  size: (Few, Steps, Short, Fraction),
+  machines: Few,
+  faults: (Chance, Chance, Chance, Chance),
+) {
+  (count, stages, first_batch, keep_one_in) = size
+  (crashes, lost, repeated, late) = faults
+  _ = audit(
+    Plan { seed, variants: count, stages, first_batch, keep_one_in },
+    Conditions { machines, crashes, network: NetworkFaults { lost, repeated, late } },
+  )
+}
+
+test "the rules hold through crashes, moves and late reports" {
+  playtest = audit(Plan { ..small, seed: u32(each(0..20)) }, stormy)
+  expect playtest.costs.crashes > 0 and playtest.costs.moves > 0 and playtest.traffic.late > 0
+  expect not playtest.ladder.stages[2].finished.is_empty()
+}
+
+test "the worst faults only slow it down" {
+  worst = NetworkFaults { lost: 75, repeated: 75, late: 75 }
+  _ = audit(
+    Plan { ..small, variants: 4, stages: 2, first_batch: 20 },
+    Conditions { machines: each(1, 5), crashes: 75, network: worst },
+  )
+}
+
+test "one sound machine plays no game twice" {
+  playtest = audit(small, Conditions { machines: 1 })
+  expect playtest.costs.games_played == playtest.ladder.trials.map(trial => Int(trial.saved.games))
+}
+
+test "later stages are played while the first is still going" {
+  (_, log) = run_with_log(small, stormy)
+  expect log.find_where(entry => entry.event is :decided(:ranked(1, _))) is some(second_stage)
+    and log[second_stage..].any(entry => entry.event is :decided(:ranked(0, _)))
+}
+
+test "a seed repeats its run" {
+  expect run_with_log(small, stormy) == run_with_log(small, stormy)
+  expect run_with_log(small, stormy) != run_with_log(Plan { ..small, seed: 2 }, stormy)
+}
