@@ -1,0 +1,127 @@
+// Writes up a finished playtest. Stages are numbered from 1 here, and from 0 everywhere else.
+import unicode
+import ./ladder { Ladder }
+import ./network { Traffic }
+import ./office { Playtest }
+import ./race { Bonus, Seat }
+import ./stage { Promotion }
+import ./tally { Tally }
+import ./variants
+
+const line_width = 96
+
+pub fn write(playtest: Playtest, leader_count: Size) -> Text {
+  [
+    ladder_table(playtest.ladder),
+    promotions(playtest.ladder),
+    leaders(playtest, leader_count),
+    games_spent(playtest),
+    totals(playtest),
+  ].join("\n")
+}
+
+fn ladder_table(ladder: Ladder) -> Text {
+  var rows: List<List<Text>> = [["stage", "batch", "games so far", "finished", "promoted"]]
+  for at, rung in ladder.stages {
+    batch = if at == 0 { rung.games } else { rung.games - ladder.stages[at - 1].games }
+    counts: List<Int> = [at + 1, batch, rung.games, rung.finished.size, rung.promotions.size]
+    rows.push(counts.map(count => count.with_commas()))
+  }
+
+  "LADDER\n" + unicode.format_table(rows, [:right; 5])
+}
+
+fn promotions(ladder: Ladder) -> Text {
+  var text = "PROMOTIONS, in order. #7(2/9) ranked 2nd of the 9 then finished.\n"
+  if ladder.stages[0].promotions.is_empty() { return text + "None.\n" }
+  for at, rung in ladder.stages {
+    if rung.promotions.is_empty() { continue }
+    text += "Stage {at + 1} to {at + 2}:\n" + wrapped(rung.promotions.map(promotion_text))
+  }
+
+  text
+}
+
+fn promotion_text(promotion: Promotion) -> Text {
+  "#{promotion.variant}({promotion.rank}/{promotion.among})"
+}
+
+fn leaders(playtest: Playtest, count: Size) -> Text {
+  var rows: List<List<Text>> = [
+    ["variant", "2nd seat", "3rd seat", "stage", "wins by seat, %", "gap", "counted", "played"],
+  ]
+
+  for entry in playtest.ladder.standings().first_items(count) {
+    setup = variants.setup(entry.variant)
+    rows.push([
+      "#{entry.variant}",
+      bonus_text(setup.second),
+      bonus_text(setup.third),
+      "{playtest.ladder.trials[entry.variant].stage + 1}",
+      Seat.all.map(seat => percent(entry.wins(seat), entry).pad_start(5)).join(" "),
+      percent(entry.gap(), entry),
+      entry.games.with_commas(),
+      playtest.costs.games_played[entry.variant].with_commas(),
+    ])
+  }
+
+  "LEADERS, by stage and then by the gap between the best seat and the worst.\n"
+    + unicode.format_table(rows, [:left, :left, :left, :right, :right, :right, :right, :right])
+}
+
+fn bonus_text(bonus: Bonus) -> Text {
+  var parts = List<Text>()
+  if bonus.head_start > 0 { parts.push("{bonus.head_start} ahead") }
+  if bonus.rerolls > 0 { parts.push(bonus.rerolls.with_noun("reroll", "rerolls")) }
+  if parts.is_empty() { "nothing" } else { parts.join(", ") }
+}
+
+fn percent(games: Size, of: Tally) -> Text { (100.0 * F64(games) / F64(of.games)).to_fixed(1) }
+
+fn games_spent(playtest: Playtest) -> Text {
+  var text = "GAMES SPENT, fairest first. #7+25 took 25 more, which were lost or played twice.\n"
+  for at, rung in reverse playtest.ladder.stages {
+    stopped_here = rung.ranking().filter(entry => not rung.has_promoted(entry.variant))
+    if stopped_here.is_empty() { continue }
+    text += "Stage {at + 1}, {rung.games.with_noun("game", "games")} each:\n"
+    text += wrapped(stopped_here.map(entry => {
+      extra = playtest.costs.games_played[entry.variant] - entry.games
+      if extra == 0 { "#{entry.variant}" } else { "#{entry.variant}+{extra}" }
+    }))
+  }
+
+  text
+}
+
+fn totals(playtest: Playtest) -> Text {
+  counted = playtest.ladder.trials.sum(trial => Int(trial.saved.games))
+  played = playtest.costs.games_played.sum()
+  Traffic { sent, lost, late, repeated } = playtest.traffic
+  "TOTALS\n"
+    + "Games: {counted.with_commas()} counted, {played.with_commas()} played\n"
+    + "Simulated time: {clock_text(playtest.elapsed)}\n"
+    + "Crashes: {playtest.costs.crashes.with_commas()}\n"
+    + "Batches moved to another machine: {playtest.costs.moves.with_commas()}\n"
+    + "Messages: {sent.with_commas()} sent, {lost.with_commas()} lost, "
+    + "{late.with_commas()} late, {repeated.with_commas()} repeated\n"
+}
+
+fn clock_text(time: Duration) -> Text {
+  seconds = time.seconds()
+  "{seconds / 3600}:{(seconds / 60 % 60).zero_pad(2)}:{(seconds % 60).zero_pad(2)}"
+}
+
+// Fills indented lines with the words.
+fn wrapped(words: [Text]) -> Text {
+  var text = "", line = " "
+  for word in words {
+    if line.size + 1 + word.size > line_width {
+      text += line + "\n"
+      line = " "
+    }
+
+    line += " " + word
+  }
+
+  text + line + "\n"
+}
