@@ -10,7 +10,7 @@ import ./variants { Variant }
 // A batch may move to another machine once its holder has been silent for this long.
 const lease_time = 30s
 
-type Lease { holder: MachineId, expires: Duration }
+type Lease { holder: MachineId, game_time: Duration, expires: Duration }
 
 pub type Coordinator {
   pub readonly ladder: Ladder,
@@ -83,10 +83,10 @@ fn Coordinator.assign(
   request: Request,
   edit decisions: List<Decision>,
 ) -> Order? {
-  variant = try @choose(now, sender)
-  earlier = @leases.put(variant, Lease { holder: sender, expires: now + lease_time })
-  if earlier is some(lease) and lease.holder != sender {
-    decisions.push(:moved(variant, lease.holder))
+  variant = try @choose(now, sender, request.game_time)
+  lease = Lease { holder: sender, game_time: request.game_time, expires: now + lease_time }
+  if @leases.put(variant, lease) is some(earlier) and earlier.holder != sender {
+    decisions.push(:moved(variant, earlier.holder))
   }
 
   batch = Batch { tally: @ladder.trials[variant].saved, goal: @ladder.goal(variant) }
@@ -98,18 +98,28 @@ fn Coordinator.assign(
 type Opening =
   | already_held  // The machine has crashed, or its order was lost.
   | unheld
+  | held_by_slower  // This is last, so a slow machine keeps its batch while there's other work.
 
-fn Coordinator.opening(self, now: Duration, sender: MachineId, variant: Variant) -> Opening? {
+fn Coordinator.opening(
+  self,
+  now: Duration,
+  sender: MachineId,
+  game_time: Duration,
+  variant: Variant,
+) -> Opening? {
   if @ladder.is_paused(variant) { return none }
   lease = @leases.get(variant) else return :unheld
   if lease.holder == sender { return :already_held }
-  if now >= lease.expires { :unheld } else { none }
+  if now >= lease.expires { return :unheld }
+
+  // A move wastes a round, so it's only worth it for a machine that's much quicker.
+  if game_time * 2 < lease.game_time { :held_by_slower } else { none }
 }
 
 // Prefers a later stage, and then a tally with more games, so that new variants come last.
-fn Coordinator.choose(self, now: Duration, sender: MachineId) -> Variant? {
+fn Coordinator.choose(self, now: Duration, sender: MachineId, game_time: Duration) -> Variant? {
   offers = @starting_order.filter_map(variant => {
-    opening = try @opening(now, sender, variant)
+    opening = try @opening(now, sender, game_time, variant)
     trial = @ladder.trials[variant]
     Offer { variant, priority: (Int(opening), -trial.stage, -trial.saved.games) }
   })

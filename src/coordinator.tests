@@ -11,8 +11,20 @@ fn played(batch: Batch, games: Size) -> Tally {
   tally
 }
 
+// Each machine takes 100ms over a game, apart from these.
+const twice_as_quick = 8
+const quickest = 9
+
 fn Coordinator.ask(edit self, now: Duration, sender: MachineId, finished: Tally? = none) -> Batch? {
-  response = @receive(now, sender, :ready(Request { free_since: now, finished }))
+  game_time = if sender == quickest {
+    49ms
+  } else if sender == twice_as_quick {
+    50ms
+  } else {
+    100ms
+  }
+
+  response = @receive(now, sender, :ready(Request { free_since: now, game_time, finished }))
   if response.order is some(:play(batch, _)) { batch } else { none }
 }
 
@@ -61,4 +73,18 @@ test "a promoted variant resumes before a new one starts, while a slow one is st
   expect coordinator.ask(1s, 1, played(first, 10)) is some(fresh) and fresh.tally.games == 0
   expect coordinator.ask(1s, 2, played(second, 10))
     == Batch { tally: coordinator.ladder.stages[0].ranking()[0], goal: 30 }
+}
+
+test "a much quicker machine takes a batch over, but only when there's nothing else to do" {
+  var coordinator = coordinator_of(2)
+  slow = coordinator.start(0)
+  other = coordinator.start(quickest)
+  expect other.tally.variant != slow.tally.variant
+
+  _ = coordinator.receive(1s, 0, :progress(played(slow, 4)))
+  expect coordinator.ask(1s, twice_as_quick) is none
+  expect coordinator.ask(2s, quickest, played(other, 10))
+    == Batch { tally: played(slow, 4), goal: 10 }
+  expect coordinator.receive(3s, 0, :progress(played(slow, 6))).order == :stop(slow.tally.variant)
+  expect coordinator.ask(3s, 0) is none
 }

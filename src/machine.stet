@@ -13,7 +13,7 @@ pub type Machine {
 }
 
 pub fn Machine.boot(game_time: Duration, now: Duration) -> Machine {
-  request = Request { free_since: now, finished: none }
+  request = Request { free_since: now, game_time, finished: none }
   Machine { game_time, activity: :asking(request), wake_at: now }
 }
 
@@ -42,7 +42,7 @@ fn Machine.play_round(edit self, now: Duration, batch: Batch) -> Report {
     return :progress(tally)
   }
 
-  request = Request { free_since: now, finished: tally }
+  request = Request { free_since: now, game_time: @game_time, finished: tally }
   @activity = :asking(request)
   @wake_at = now + ask_interval
   :ready(request)

@@ -20,6 +20,7 @@ pub fn Batch.round_size(self) -> Size {
 
 pub data Request {
   free_since: Duration,  // The answer repeats this, to tell it from an answer to an older request.
+  game_time: Duration,   // How long the machine takes over one game.
   finished: Tally?,      // The machine's last batch, which it repeats until it has new work.
 }
 
