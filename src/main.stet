@@ -22,6 +22,7 @@ data Options {
   repeated: Percent = 5,         // the chance that a message arrives twice
   seed: Seed = 1,                // decides the dice, the machines' speeds and the faults
   leaders: VariantCount = 10,    // how many leading variants to describe
+  trace: Bool,                   // print each event as it happens, before the report
 }
 
 Options is cli.Cli {
@@ -51,8 +52,14 @@ fn Options.conditions(self) -> Conditions {
 
 fn main() -> u8 {
   options = cli.read<Options>("playtest") catch e { return cli.report(e) }
-  playtest = office.run(options.plan(), options.conditions(), _ => {})
-  io.with_stdout(add => add(report.write(playtest, options.leaders))) catch e {
+  io.with_stdout(add => {
+    playtest = office.run(options.plan(), options.conditions(), entry => {
+      if options.trace { add(report.trace_line(entry)) }
+    })
+
+    if options.trace { add("\n") }
+    add(report.write(playtest, options.leaders))
+  }) catch e {
     return io.report(3, "playtest: the output is incomplete: {e}")
   }
 

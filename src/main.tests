@@ -41,3 +41,33 @@ test "an option that's out of range is refused by name" with scenarios {
     expect result.exit_code == 2 and result.stdout == "" and result.stderr.contains(option)
   })
 }
+
+test "the trace shows a crashed batch resuming elsewhere, and then the same report" with scenarios {
+  options = "--variants 2 --stages 2 --keep-one-in 2 --first-batch 25 --machines 2 --seed 18"
+    + " --crashes 20 --lost 0 --late 0 --repeated 0"
+  events = """
+    0:00:00 machine 2 is offered games 1-25 of #0
+    0:00:00 machine 1 is offered games 1-25 of #1
+    0:00:01 machine 1 plays games 1-25 of #1
+    0:00:02 #1 finishes stage 1 with a gap of 16.0%
+    0:00:02 machine 2 plays games 1-25 of #0
+    0:00:02 #0 finishes stage 1 with a gap of 12.0%
+    0:00:02 #0 is promoted to stage 2, ranking 1 of 2
+    0:00:02 machine 2 is offered games 26-75 of #0
+    0:00:04 machine 2 plays games 26-50 of #0
+    0:00:04 machine 2 crashes
+    0:00:16 machine 1 crashes
+    0:00:40 machine 1 restarts
+    0:00:41 #0 moves from machine 2 to machine 1
+    0:00:41 machine 1 is offered games 26-75 of #0
+    0:00:42 machine 1 plays games 26-50 of #0
+    0:00:44 machine 1 plays games 51-75 of #0
+    0:00:44 #0 finishes stage 2 with a gap of 17.3%
+    """
+
+  with_tool(() => {
+    plain = run_command(options).stdout
+    expect plain.contains("Games: 100 counted, 125 played\n")
+    expect run_command("{options} --trace") == CommandResult { stdout: "{events}\n\n{plain}" }
+  })
+}

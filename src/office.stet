@@ -54,8 +54,8 @@ type Office {
 }
 
 // Runs a whole playtest, and shows each event to `observe` as it happens.
-pub fn run(plan: Plan, conditions: Conditions, observe: fn(Entry)) -> Playtest {
-  claim result.ladder.is_complete()
+pub fn run<E>(plan: Plan, conditions: Conditions, observe: fn(Entry) fails E) -> Playtest {
+  claim if succeeds { result.ladder.is_complete() }
 
   var office = Office(plan, conditions)
   var costs = Costs { games_played: List.filled(plan.variants, 0) }

@@ -1,8 +1,8 @@
-// Writes up a finished playtest. Stages are numbered from 1 here, and from 0 everywhere else.
+// Writes up a playtest. Stages are numbered from 1 here, and from 0 everywhere else.
 import unicode
 import ./ladder { Ladder }
 import ./network { Traffic }
-import ./office { Playtest }
+import ./office { Entry, Event, Playtest }
 import ./race { Bonus, Seat }
 import ./stage { Promotion }
 import ./tally { Tally }
@@ -104,6 +104,26 @@ fn totals(playtest: Playtest) -> Text {
     + "Batches moved to another machine: {playtest.costs.moves.with_commas()}\n"
     + "Messages: {sent.with_commas()} sent, {lost.with_commas()} lost, "
     + "{late.with_commas()} late, {repeated.with_commas()} repeated\n"
+}
+
+pub fn trace_line(entry: Entry) -> Text {
+  "{clock_text(entry.time)} {event_text(entry.event, "machine {entry.machine + 1}")}\n"
+}
+
+// Games and machines are numbered from 1 here too.
+fn event_text(event: Event, machine: Str) -> Text {
+  match event {
+    :played(variant, first_game, games) =>
+      "{machine} plays games {first_game + 1}-{first_game + games} of #{variant}"
+    :crashed => "{machine} crashes"
+    :restarted => "{machine} restarts"
+    :decided(:assigned(batch)) =>
+      "{machine} is offered games {batch.tally.games + 1}-{batch.goal} of #{batch.tally.variant}"
+    :decided(:moved(variant, from)) => "#{variant} moves from machine {from + 1} to {machine}"
+    :decided(:ranked(at, entry)) =>
+      "#{entry.variant} finishes stage {at + 1} with a gap of {percent(entry.gap(), entry)}%"
+    :decided(:promoted(at, promotion)) => "#{promotion.variant} is promoted to stage {at + 2}, ranking {promotion.rank} of {promotion.among}"
+  }
 }
 
 fn clock_text(time: Duration) -> Text {
