@@ -49,6 +49,7 @@ spec fn is_in_place(trial: Trial, variant: Variant, stages: [Stage]) -> Bool {
 
 pub fn Ladder.new(plan: Plan) -> Ladder {
   claim result.trials.size == plan.variants and result.stages.size == plan.stages
+  claim every rung in result.stages { rung.keep_one_in == plan.keep_one_in }
 
   var stages = List<Stage>(), batch: Size = plan.first_batch, games: Size = 0
   for _ in 0..plan.stages {
@@ -90,6 +91,8 @@ pub fn Ladder.record(edit self, report: Tally) -> Outcome {
     == (before.saved.games < report.games <= (old self).goal(report.variant))
   claim if result is :stale { self == old self } else { @trials[report.variant].saved == report }
 
+  claim has_same_terms(old @stages, @stages)
+
   // No variant is lost, demoted or set back.
   claim @trials.size == old @trials.size
   claim every variant, trial in old @trials {
@@ -112,17 +115,24 @@ fn promote_all(edit stages: List<Stage>, edit trials: List<Trial>, at: Size) -> 
   proved require at + 1 < stages.size and is_consistent(stages, trials)
   claim is_consistent(stages, trials)
   claim stages == (old stages).with_item_at(at, stages[at]) and stages[at].is_settled()
-  claim has_only_climbed(old trials, trials)
+  claim has_only_climbed(old trials, trials) and has_same_terms(old stages, stages)
 
   var promotions = List<Promotion>()
   loop {
     invariant is_consistent(stages, trials) and has_only_climbed(old trials, trials)
-    invariant stages.size == old stages.size
+    invariant has_same_terms(old stages, stages)
     invariant stages == (old stages).with_item_at(at, stages[at])
 
     promotion = stages[at].promote_next() else return promotions
     trials[promotion.variant].stage += 1
     promotions.push(promotion)
+  }
+}
+
+// No stage's number of games or top fraction has changed.
+spec fn has_same_terms(before: [Stage], after: [Stage]) -> Bool {
+  after.size == before.size and every at, rung in before {
+    after[at].games == rung.games and after[at].keep_one_in == rung.keep_one_in
   }
 }
 

@@ -69,7 +69,7 @@ pub spec fn Stage.is_settled(self) -> Bool {
 pub fn Stage.finish(edit self, entry: Tally) {
   proved require entry.games == @games and not @has_finished(entry.variant)
   claim @finished == old @finished + [entry]
-  claim @promotions == old @promotions and @games == old @games
+  claim @promotions == old @promotions and @games == old @games and @keep_one_in == old @keep_one_in
 
   @finished.push(entry)
 }
@@ -82,7 +82,7 @@ pub fn Stage.promote_next(edit self) -> Promotion? {
     @promotions == old @promotions + [promotion] and promotion.among == @finished.size
   }
 
-  claim @finished == old @finished and @games == old @games
+  claim @finished == old @finished and @games == old @games and @keep_one_in == old @keep_one_in
 
   candidate = try @fairest_waiting()
   rank = 1 + @finished.count(other => is_fairer(other, candidate))
