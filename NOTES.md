@@ -16,3 +16,21 @@
 5. A variant that has earned a promotion gets it at once, without waiting for slower trials.
 6. A crash or a late report never loses a variant or sets its saved tally back, and the playtest ends.
 7. The same options give the same report.
+
+## Other rules
+- The top fraction is rounded down, so a stage promotes nobody until `--keep-one-in` variants have
+  finished it. A small playtest may never reach its last stages.
+- A tie in the gap goes to the lower-numbered variant. The catalog lists milder bonuses first, and a
+  variant has the same number in every run.
+- A variant that reached a later stage leads one that stopped sooner, whatever their gaps.
+- A game's dice depend only on the seed, the variant and the game's number. Faults can change who is
+  promoted, by changing who finishes first, but never a game's result.
+- A free machine gets the batch that it already held, or else an unheld one of the latest stage. New
+  variants start in a shuffled order.
+- A machine reports every 25 games. Its batch may move after 30 seconds of silence, or to a machine that
+  is over twice as quick and has nothing else to do. Its late reports still count, if they add games.
+- A crashed machine forgets everything, and restarts 10 to 120 seconds later.
+- A round counts as played when it ends. One that's stopped partway isn't among the games spent.
+- The playtest ends when every variant has finished its batch and no promotion is due.
+- A fault's chance is at most 75 percent, since runs near 100 would seem to hang. The other limits in
+  `--help` come from the catalog's size, and from keeping game numbers within range.
