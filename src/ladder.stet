@@ -22,11 +22,30 @@ pub data Plan {
 // A trial's stage is the one that it's playing, or that it has finished and is paused at.
 pub data Trial { stage: Size, saved: Tally }
 
-pub type Ladder { pub readonly stages: List<Stage>, pub readonly trials: List<Trial> }
+pub type Ladder {
+  pub readonly plan: Plan,
+  pub readonly stages: List<Stage>,
+  pub readonly trials: List<Trial>,
+}
   claim is_consistent(@stages, @trials)
+
+  // It has the plan's variants and stages, and every saved game was played with the plan's dice.
+  claim @trials.size == @plan.variants and @stages.size == @plan.stages
+  claim every at, rung in @stages {
+    rung.games == games_by_end_of(@plan, at) and rung.keep_one_in == @plan.keep_one_in
+  }
+  claim every trial in @trials { trial.saved.seed == @plan.seed }
 
   // Nobody who has earned a promotion is kept waiting for it.
   claim every at in 0..@stages.size - 1 { @stages[at].is_settled() }
+
+spec fn batch_size(plan: Plan, at: Int) -> Int {
+  if at <= 0 { plan.first_batch } else { batch_size(plan, at - 1) * plan.keep_one_in }
+}
+
+spec fn games_by_end_of(plan: Plan, at: Int) -> Int {
+  if at < 0 { 0 } else { games_by_end_of(plan, at - 1) + batch_size(plan, at) }
+}
 
 spec fn is_consistent(stages: [Stage], trials: [Trial]) -> Bool {
   trials.size <= variants.catalog_size
@@ -48,8 +67,7 @@ spec fn is_in_place(trial: Trial, variant: Variant, stages: [Stage]) -> Bool {
 }
 
 pub fn Ladder.new(plan: Plan) -> Ladder {
-  claim result.trials.size == plan.variants and result.stages.size == plan.stages
-  claim every rung in result.stages { rung.keep_one_in == plan.keep_one_in }
+  claim result.plan == plan
 
   var stages = List<Stage>(), batch: Size = plan.first_batch, games: Size = 0
   for _ in 0..plan.stages {
@@ -59,7 +77,7 @@ pub fn Ladder.new(plan: Plan) -> Ladder {
   }
 
   trials = List.filled_by(plan.variants, at => Trial { stage: 0, saved: Tally(plan.seed, at) })
-  Ladder { stages, trials }
+  Ladder { plan, stages, trials }
 }
 
 // How many games the variant's tally will have at the end of its present batch.
@@ -82,22 +100,28 @@ pub type Outcome =
   | saved
   | finished(stage: Size, promotions: List<Promotion>)
 
+// The tally belongs to this playtest, and takes its variant's present batch further.
+pub spec fn Ladder.needs(self, report: Tally) -> Bool {
+  report.seed == @plan.seed
+    and report.variant < @trials.size
+    and @trials[report.variant].saved.games < report.games <= @goal(report.variant)
+}
+
 // Takes in a tally from any machine, however late it is and however often it comes. A tally always
 // starts at game 0, so a longer one replaces the saved one, and nothing is ever added up.
 pub fn Ladder.record(edit self, report: Tally) -> Outcome {
-  require report.variant < @trials.size
-  spec before = old @trials[report.variant]
-  claim (result is not :stale)
-    == (before.saved.games < report.games <= (old self).goal(report.variant))
+  claim (result is not :stale) == (old self).needs(report)
   claim if result is :stale { self == old self } else { @trials[report.variant].saved == report }
 
-  claim has_same_terms(old @stages, @stages)
+  claim @plan == old @plan and has_same_terms(old @stages, @stages)
 
   // No variant is lost, demoted or set back.
   claim @trials.size == old @trials.size
   claim every variant, trial in old @trials {
     @trials[variant].stage >= trial.stage and @trials[variant].saved.games >= trial.saved.games
   }
+
+  if report.seed != @plan.seed or report.variant >= @trials.size { return :stale }
 
   at = @trials[report.variant].stage
   goal = @goal(report.variant)

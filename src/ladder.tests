@@ -36,6 +36,13 @@ test "a repeated, late or overlong report changes nothing" {
   expect ladder == before
 }
 
+test "a tally from another playtest changes nothing" {
+  var ladder = Ladder(small), foreign = each(Tally(2, 1), Tally(small.seed, small.variants))
+  foreign.play_until(1)
+  expect ladder.record(foreign) == :stale
+  expect ladder == Ladder(small)
+}
+
 test "the last stage promotes nobody" {
   var ladder = Ladder(Plan { ..small, stages: 1 })
   for variant in [3, 1, 0, 2] { expect ladder.record(played(variant, 1)) == :finished(0, []) }
