@@ -36,6 +36,9 @@ pub type Ladder {
   }
   claim every trial in @trials { trial.saved.seed == @plan.seed }
 
+  // The games that ranked a variant at a stage are the first of those that are saved for it.
+  claim were_ranked_on_saved_games(@stages, @trials)
+
   // Nobody who has earned a promotion is kept waiting for it.
   claim every at in 0..@stages.size - 1 { @stages[at].is_settled() }
 
@@ -52,6 +55,12 @@ spec fn is_consistent(stages: [Stage], trials: [Trial]) -> Bool {
     and (every j in 0..stages.size, i in 0..j { stages[i].games < stages[j].games })
     and (every rung in stages, entry in rung.finished { entry.variant < trials.size })
     and every variant, trial in trials { is_in_place(trial, variant, stages) }
+}
+
+spec fn were_ranked_on_saved_games(stages: [Stage], trials: [Trial]) -> Bool {
+  every rung in stages, entry in rung.finished {
+    entry.variant < trials.size and entry.is_start_of(trials[entry.variant].saved)
+  }
 }
 
 // A trial has been promoted from each stage below its own and from no other, has no games beyond
@@ -118,7 +127,7 @@ pub fn Ladder.record(edit self, report: Tally) -> Outcome {
   // No variant is lost, demoted or set back.
   claim @trials.size == old @trials.size
   claim every variant, trial in old @trials {
-    @trials[variant].stage >= trial.stage and @trials[variant].saved.games >= trial.saved.games
+    @trials[variant].stage >= trial.stage and trial.saved.is_start_of(@trials[variant].saved)
   }
 
   if report.seed != @plan.seed or report.variant >= @trials.size { return :stale }
@@ -140,11 +149,13 @@ fn promote_all(edit stages: List<Stage>, edit trials: List<Trial>, at: Size) -> 
   claim is_consistent(stages, trials)
   claim stages == (old stages).with_item_at(at, stages[at]) and stages[at].is_settled()
   claim has_only_climbed(old trials, trials) and has_same_terms(old stages, stages)
+  claim stages[at].finished == (old stages)[at].finished
 
   var promotions = List<Promotion>()
   loop {
     invariant is_consistent(stages, trials) and has_only_climbed(old trials, trials)
     invariant has_same_terms(old stages, stages)
+      and stages[at].finished == (old stages)[at].finished
     invariant stages == (old stages).with_item_at(at, stages[at])
 
     promotion = stages[at].promote_next() else return promotions

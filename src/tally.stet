@@ -70,6 +70,29 @@ pub fn Tally.wins(self, seat: Seat) -> Size {
   }
 }
 
+pub spec fn Tally.is_start_of(self, longer: Tally) -> Bool {
+  @seed == longer.seed and @variant == longer.variant and @games <= longer.games
+}
+
+// Going from a tally to a longer one keeps every win, and adds just those of the games in between.
+pub proof fn resuming_adds_only_new_games(start: Tally, longer: Tally, seat: Seat) {
+  require start.is_start_of(longer)
+  claim longer.wins(seat)
+    == start.wins(seat) + range_list(start.games, longer.games)
+      .count(game => { winner(start.seed, start.variant, game) == seat })
+
+  games_won_between(start.seed, start.variant, start.games, longer.games, seat)
+}
+
+proof fn games_won_between(seed: Seed, variant: Variant, from: Size, to: Size, seat: Seat) {
+  require from <= to
+  claim games_won(seed, variant, to, seat)
+    == games_won(seed, variant, from, seat)
+      + range_list(from, to).count(game => winner(seed, variant, game) == seat)
+
+  if from < to { games_won_between(seed, variant, from, to - 1, seat) }
+}
+
 // How many more games the best seat won than the worst. A perfectly fair variant has no gap.
 pub fn Tally.gap(self) -> Size {
   claim every a: Seat, b: Seat { @wins(a) - @wins(b) <= result }
