@@ -177,15 +177,94 @@ spec fn has_only_climbed(before: [Trial], after: [Trial]) -> Bool {
   }
 }
 
-// Every variant that has finished a batch, leaders first. One that went further leads one that
-// stopped sooner, so gaps from different stages are never compared.
+// One that went further leads one that stopped sooner, so gaps from different stages are never
+// compared.
+spec fn leads(a: Tally, b: Tally) -> Bool {
+  if a.games == b.games { stage.ranks_above(a, b) } else { a.games > b.games }
+}
+
+spec fn is_in_order(standings: [Tally]) -> Bool {
+  every j in 0..standings.size, i in 0..j {
+    leads(standings[i], standings[j]) and standings[i].variant != standings[j].variant
+  }
+}
+
+// Every variant that has finished a batch, leaders first, with the last tally that ranked it.
 pub fn Ladder.standings(self) -> List<Tally> {
+  claim is_in_order(result)
+
+  // Each was ranked at some stage, and none is left out or listed on an earlier stage's games.
+  claim every entry in result {
+    any rung in @stages { rung.finished.has(entry) }
+  }
+
+  claim every rung in @stages, ranked in rung.finished {
+    any entry in result { ranked.is_start_of(entry) }
+  }
+
   var standings = List<Tally>(), listed = Set<Variant>()
-  for rung in reverse @stages {
-    for entry in rung.ranking() {
-      if listed.add(entry.variant) { standings.push(entry) }
+  for at, rung in reverse @stages {
+    invariant is_in_order(standings) and is_index_of(listed, standings)
+    invariant every entry in standings {
+      any later in at..@stages.size { @stages[later].finished.has(entry) }
     }
+
+    invariant every later in at..@stages.size, ranked in @stages[later].finished {
+      listed.has(ranked.variant)
+    }
+
+    invariant every later in at..@stages.size, ranked in @stages[later].finished, entry in standings {
+      if entry.variant == ranked.variant { ranked.games <= entry.games }
+    }
+
+    add_unlisted(edit standings, edit listed, rung)
   }
 
   standings
+}
+
+// What the publisher reads at the end: every variant is listed with all of its saved games, and
+// none is below one that stopped sooner, or that was less fair at the same stage.
+pub proof fn final_standings_are_fair(ladder: Ladder) {
+  require ladder.is_complete()
+
+  spec standings = ladder.standings()
+  claim every trial in ladder.trials { standings.has(trial.saved) }
+  claim every entry in standings { entry == ladder.trials[entry.variant].saved }
+  claim every j in 0..standings.size, i in 0..j {
+    above = ladder.trials[standings[i].variant]
+    below = ladder.trials[standings[j].variant]
+    above.stage > below.stage
+      or (above.stage == below.stage and above.saved.gap() <= below.saved.gap())
+  }
+}
+
+spec fn is_index_of(listed: Set<Variant>, standings: [Tally]) -> Bool {
+  (every entry in standings { listed.has(entry.variant) }) and every variant in listed {
+    any entry in standings { entry.variant == variant }
+  }
+}
+
+// Lists the stage's variants that no later stage has ranked.
+fn add_unlisted(edit standings: List<Tally>, edit listed: Set<Variant>, rung: Stage) {
+  proved require is_in_order(standings) and is_index_of(listed, standings)
+  proved require every entry in standings { entry.games > rung.games }
+  claim is_in_order(standings) and is_index_of(listed, standings)
+  claim every variant in old listed { listed.has(variant) }
+  claim every entry in rung.finished { listed.has(entry.variant) }
+  claim every entry in standings {
+    (old standings).has(entry) or (rung.finished.has(entry) and not (old listed).has(entry.variant))
+  }
+
+  ranking = rung.ranking()
+  for at, entry in ranking {
+    invariant is_in_order(standings) and is_index_of(listed, standings)
+    invariant every variant in old listed { listed.has(variant) }
+    invariant every done in 0..at { listed.has(ranking[done].variant) }
+    invariant every each in standings {
+      (old standings).has(each) or (ranking[..at].has(each) and not (old listed).has(each.variant))
+    }
+
+    if listed.add(entry.variant) { standings.push(entry) }
+  }
 }

@@ -48,3 +48,24 @@ test "the last stage promotes nobody" {
   for variant in [3, 1, 0, 2] { expect ladder.record(played(variant, 1)) == :finished(0, []) }
   expect ladder.standings().map(entry => Int(entry.variant)) == [0, 1, 2, 3]
 }
+
+// Its stages end at 4, 12 and 28 games, which leave many ties.
+const tied = Plan { seed: 1, variants: 12, stages: 3, first_batch: 4, keep_one_in: 2 }
+
+type Contender = Int where 0 <= it < 12
+type Arrivals = List<Contender> where it.size <= 80
+
+test "the standings agree with one sort of each variant's last finished batch" (
+  seed: Seed,
+  arrivals: Arrivals,
+) {
+  var ladder = Ladder(Plan { ..tied, seed }), latest = Map<Variant, Tally>()
+  for variant in arrivals {
+    var report = Tally(seed, variant)
+    report.play_until(ladder.goal(variant))
+    _ = ladder.record(report)
+    latest[variant] = report
+    expect ladder.standings()
+      == latest.values().sorted_by(entry => (-entry.games, entry.gap(), entry.variant))
+  }
+}

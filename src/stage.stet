@@ -28,7 +28,7 @@ pub type Stage {
   // Each promoted variant was in the top fraction of those then finished.
   claim every promotion in @promotions { was_earned(promotion, @finished, @keep_one_in) }
 
-spec fn ranks_above(a: Tally, b: Tally) -> Bool {
+pub spec fn ranks_above(a: Tally, b: Tally) -> Bool {
   if a.gap() == b.gap() { a.variant < b.variant } else { a.gap() < b.gap() }
 }
 
