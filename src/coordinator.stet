@@ -17,6 +17,8 @@ pub type Coordinator {
   starting_order: List<Variant>,
   leases: Map<Variant, Lease> = Map(),
 }
+  // Each of the playtest's variants has a place in the starting order.
+  claim every variant in 0..@ladder.plan.variants { @starting_order.has(variant) }
 
 pub type Decision =
   | ranked(stage: Size, tally: Tally)
@@ -29,10 +31,33 @@ pub data Response { order: Order? = none, decisions: List<Decision> = [] }
 
 // The variants start in a random order, or the first promotions would all go to the mildest.
 pub fn Coordinator.new(plan: Plan, edit rng: random.Rng) -> Coordinator {
+  claim result.ladder.plan == plan
+
   var starting_order = List<Variant>()
-  for variant in 0..plan.variants { starting_order.push(variant) }
+  for variant in 0..plan.variants {
+    invariant every earlier in 0..variant { starting_order.has(earlier) }
+
+    starting_order.push(variant)
+  }
+
   rng.shuffle(edit starting_order)
   Coordinator { ladder: Ladder(plan), starting_order }
+}
+
+spec fn tally_in(report: Report) -> Tally? {
+  match report {
+    :progress(tally) => tally
+    :ready(request) => request.finished
+  }
+}
+
+spec fn Coordinator.is_held_by_another(
+  self,
+  now: Duration,
+  sender: MachineId,
+  variant: Variant,
+) -> Bool {
+  @leases.get(variant) is some(lease) and lease.holder != sender and now < lease.expires
 }
 
 pub fn Coordinator.receive(
@@ -41,6 +66,26 @@ pub fn Coordinator.receive(
   sender: MachineId,
   report: Report,
 ) -> Response {
+  claim @ladder.continues(old @ladder)
+
+  // Games that are still needed count, whoever holds the batch by now.
+  claim if tally_in(report) is some(tally) and (old @ladder).needs(tally) {
+    @ladder.trials[tally.variant].saved == tally
+  }
+
+  // A batch resumes the saved tally, and ends with the stage that the variant was promoted to.
+  claim if result.order is some(:play(batch, _)) {
+    trial = @ladder.trials[batch.tally.variant]
+    batch.tally == trial.saved and batch.goal == @ladder.stages[trial.stage].games
+  }
+
+  // A free machine only goes without work if every unfinished batch is leased to another.
+  claim if report is :ready(_) and result.order is not some(:play(_, _)) {
+    every variant in 0..@ladder.plan.variants {
+      @ladder.is_paused(variant) or @is_held_by_another(now, sender, variant)
+    }
+  }
+
   var decisions = List<Decision>()
   order = match report {
     :progress(tally) => {

@@ -116,19 +116,22 @@ pub spec fn Ladder.needs(self, report: Tally) -> Bool {
     and @trials[report.variant].saved.games < report.games <= @goal(report.variant)
 }
 
+// The plan is the same, and no variant has been lost, demoted or set back.
+pub spec fn Ladder.continues(self, earlier: Ladder) -> Bool {
+  @plan == earlier.plan
+    and @trials.size == earlier.trials.size
+    and every variant, trial in earlier.trials {
+      @trials[variant].stage >= trial.stage and trial.saved.is_start_of(@trials[variant].saved)
+    }
+}
+
 // Takes in a tally from any machine, however late it is and however often it comes. A tally always
 // starts at game 0, so a longer one replaces the saved one, and nothing is ever added up.
 pub fn Ladder.record(edit self, report: Tally) -> Outcome {
   claim (result is not :stale) == (old self).needs(report)
   claim if result is :stale { self == old self } else { @trials[report.variant].saved == report }
 
-  claim @plan == old @plan and has_same_terms(old @stages, @stages)
-
-  // No variant is lost, demoted or set back.
-  claim @trials.size == old @trials.size
-  claim every variant, trial in old @trials {
-    @trials[variant].stage >= trial.stage and trial.saved.is_start_of(@trials[variant].saved)
-  }
+  claim @continues(old self) and has_same_terms(old @stages, @stages)
 
   if report.seed != @plan.seed or report.variant >= @trials.size { return :stale }
 

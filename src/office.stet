@@ -55,7 +55,7 @@ type Office {
 
 // Runs a whole playtest, and shows each event to `observe` as it happens.
 pub fn run<E>(plan: Plan, conditions: Conditions, observe: fn(Entry) fails E) -> Playtest {
-  claim if succeeds { result.ladder.is_complete() }
+  claim if succeeds { result.ladder.is_complete() and result.ladder.plan == plan }
 
   var office = Office(plan, conditions)
   var costs = Costs { games_played: List.filled(plan.variants, 0) }
