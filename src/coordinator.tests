@@ -88,3 +88,85 @@ test "a much quicker machine takes a batch over, but only when there's nothing e
   expect coordinator.receive(3s, 0, :progress(played(slow, 6))).order == :stop(slow.tally.variant)
   expect coordinator.ask(3s, 0) is none
 }
+
+// The variants in the order that free machines are given them.
+fn starts(count: ladder.VariantCount, seed: Int) -> List<Int> {
+  var rng = random.new(seed), order = List<Int>()
+  plan = Plan { seed: 1, variants: count, stages: 1, first_batch: 10, keep_one_in: 2 }
+  var coordinator = Coordinator(plan, edit rng)
+  for sender in 0..count { order.push(coordinator.start(10 + sender).tally.variant) }
+  order
+}
+
+test "new variants start in any order, each as likely as the next" {
+  var times = Map<List<Int>, Int>()
+  for seed in 0..2400 { times.increment(starts(4, seed)) }
+  expect times.size == 24
+  expect times.all((order, count) => order.sorted() == [0, 1, 2, 3] and 60 < count < 140)
+}
+
+test "the first variants to start come from all over the catalog" {
+  first_third = starts(324, each(1..=5))[..108].map(variant => variant / 108)
+  for third in 0..3 { expect 24 <= first_third.count(each => each == third) <= 48 }
+}
+
+// Its stages end at 1, 3 and 7 games, and it has heard these reports from a machine with no lease.
+// After one game all gaps tie, so variants rank by number.
+fn coordinator_after(reports: [(Variant, Size)]) -> Coordinator {
+  var rng = random.new(1)
+  plan = Plan { seed: 1, variants: 8, stages: 3, first_batch: 1, keep_one_in: 2 }
+  var coordinator = Coordinator(plan, edit rng)
+  for (variant, games) in reports { _ = coordinator.receive(0s, 7, progress(variant, games)) }
+  coordinator
+}
+
+fn progress(variant: Variant, games: Size) -> Report {
+  var tally = Tally(1, variant)
+  tally.play_until(games)
+  :progress(tally)
+}
+
+test "unheld batches go out by latest stage, and then by most games" {
+  first_stage: List<(Variant, Size)> = List.filled_by(8, variant => (variant, 1))
+  var coordinator = coordinator_after(first_stage + [(0, 3), (1, 3), (each(2, 3), 2)])
+  batches = List.filled_by(3, sender => coordinator.start(sender))
+  expect batches.map(batch => (Int(batch.tally.games), Int(batch.goal))) == [(3, 7), (2, 3), (1, 3)]
+}
+
+test "a machine gets the batch that it held before one of a later stage, and that's no move" {
+  var coordinator = coordinator_after([])
+  held = coordinator.start(0)
+  for step in 1..=2 {
+    _ = coordinator.receive(1s, 7, progress((held.tally.variant + step) % 8, 1))
+  }
+
+  expect coordinator.ladder.stages[0].promotions.size == 1
+
+  request = Request { free_since: 2s, game_time: 100ms, finished: none }
+  expect coordinator.receive(2s, 0, :ready(request))
+    == Response { order: :play(held, 2s), decisions: [:assigned(held)] }
+}
+
+test "a lease lasts 30 seconds, and then its batch goes out before a new variant" {
+  var coordinator = coordinator_of(9)
+  batch = coordinator.start(0)
+  _ = coordinator.receive(0s, 0, :progress(played(batch, 4)))
+  unreported = coordinator.start(1)
+  for sender in 2..5 {
+    expect coordinator.ask(29.999s, sender) is some(fresh)
+      and fresh != unreported
+      and fresh.tally.games == 0
+  }
+
+  expect coordinator.ask(30s, 5) == Batch { tally: played(batch, 4), goal: 10 }
+  expect coordinator.ask(30s, 6) == unreported
+}
+
+test "finishing any stage frees the variant, and stops a machine that's still playing it" {
+  var coordinator = coordinator_after([(0, 1), (1, 1), (2, 1), (3, 1)])
+  for sender in 0..2 { expect coordinator.start(sender).goal == 3 }
+  for variant in 0..2 { _ = coordinator.receive(1s, 7, progress(variant, 3)) }
+
+  expect coordinator.receive(2s, each(0, 1), progress(0, 2)).order == :stop(0)
+  expect coordinator.ask(2s, 2)?.goal == 7
+}
