@@ -20,8 +20,9 @@
 ## Other rules
 - The top fraction is rounded down, so a stage promotes nobody until `--keep-one-in` variants have
   finished it. A small playtest may never reach its last stages.
-- A tie in the gap goes to the lower-numbered variant. The catalog lists milder bonuses first, and a
-  variant has the same number in every run.
+- A tie in the gap goes to the lower-numbered variant. The catalog lists milder bonuses first, by
+  the squares that both seats get, where a reroll counts as two. A variant has the same number in
+  every run.
 - A variant that reached a later stage leads one that stopped sooner, whatever their gaps.
 - A game's dice depend only on the seed, the variant and the game's number. Faults can change who is
   promoted, by changing who finishes first, but never a game's result.

@@ -32,3 +32,27 @@ test "the catalog has every pair of bonuses once, mildest first" {
   largest = Bonus { head_start: 7, rerolls: 3 }
   expect setup(1023) == Setup { second: largest, third: largest }
 }
+
+// There's only one way to put the 1,024 setups in this order, so the test fixes every number.
+// It doesn't call `worth`, since a change there is what would renumber them.
+test "a variant keeps its number" {
+  places = catalog.map(each => {
+    Setup { second, third } = each
+    squares = second.head_start + third.head_start + 2 * (second.rerolls + third.rerolls)
+    (squares, second.rerolls, second.head_start, third.rerolls, third.head_start)
+  })
+
+  expect places.is_sorted()
+  expect setup(10) == Setup { second: Bonus { head_start: 1 }, third: Bonus { head_start: 2 } }
+  expect setup(68) == Setup { second: Bonus { rerolls: 1 }, third: Bonus { rerolls: 2 } }
+}
+
+test "a setup never comes before one that gives each seat no more of anything" {
+  amounts = catalog.map(each => {
+    [each.second.head_start, each.second.rerolls, each.third.head_start, each.third.rerolls]
+  })
+
+  for at, earlier in amounts {
+    expect amounts[at + 1..].all(later => any part in 0..4 { later[part] > earlier[part] })
+  }
+}
