@@ -35,3 +35,30 @@ test "either kind of bonus helps the seat that has it" {
   expect wins_in_10_000(Setup { second: bonus }, :second) > wins_in_10_000(Setup {}, :second) + 300
   expect wins_in_10_000(Setup { third: bonus }, :third) > wins_in_10_000(Setup {}, :third) + 300
 }
+
+// The game as README.md tells it, with none of the code above.
+fn plain_game(setup: Setup, edit dice: random.Rng) -> Seat {
+  var squares: List<Int> = [0, setup.second.head_start, setup.third.head_start]
+  var rerolls: List<Int> = [0, setup.second.rerolls, setup.third.rerolls]
+  loop {
+    for player, seat in Seat.all {
+      var thrown = Int(dice.next() % 6) + 1
+      if thrown == 1 and rerolls[player] > 0 {
+        rerolls[player] -= 1
+        thrown = Int(dice.next() % 6) + 1
+      }
+
+      if [9, 16, 23].has(squares[player]) { thrown = thrown.ceil_div(2) }
+      if squares.has(squares[player] + thrown) { thrown += 1 }
+      squares[player] += thrown
+      if squares[player] >= 30 { return seat }
+    }
+  }
+}
+
+test "agrees with a plain version of the game" (setup: Setup, seed: u32) {
+  var dice = random.new(seed), same_dice = random.new(seed)
+  for _ in 0..50 {
+    expect play(setup, edit dice) == plain_game(setup, edit same_dice)
+  }
+}

@@ -22,3 +22,10 @@ test "the gap is between the best seat and the worst" (seed: Seed, variant: Vari
   wins = Seat.all.map(seat => winners.count(each => each == seat)).sorted()
   expect tally.gap() == wins[2] - wins[0]
 }
+
+test "a game is played with its own variant's bonuses, and its own dice" (seed: Seed, game: Size) {
+  for variant in 0..1024 {
+    var dice = random.stream(Int(seed) * 1024 + variant, game)
+    expect winner(seed, variant, game) == race.play(variants.setup(variant), edit dice)
+  }
+}
