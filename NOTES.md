@@ -28,6 +28,7 @@
   promoted, by changing who finishes first, but never a game's result.
 - A free machine gets the batch that it already held, or else an unheld one of the latest stage. New
   variants start in a shuffled order.
+- A machine takes 40 to 100 ms over a game, and every fourth one takes ten times as long.
 - A machine reports every 25 games. Its batch may move after 30 seconds of silence, or to a machine that
   is over twice as quick and has nothing else to do. Its late reports still count, if they add games.
 - A crashed machine forgets everything, and restarts 10 to 120 seconds later.

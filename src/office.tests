@@ -122,3 +122,47 @@ test "a seed repeats its run" {
   expect run_with_log(small, stormy) == run_with_log(small, stormy)
   expect run_with_log(small, stormy) != run_with_log(Plan { ..small, seed: 2 }, stormy)
 }
+
+// How long each machine took over a game, in every round that followed straight on from another.
+fn game_times(log: [Entry], machines: Int) -> List<Set<Duration>> {
+  var times = List.filled(machines, Set<Duration>()), previous = Map<MachineId, Entry>()
+  for entry in log {
+    before = previous.put(entry.machine, entry) else continue
+    if before.event is :played(_, _, _) and entry.event is :played(_, _, games) {
+      times[entry.machine].add((entry.time - before.time) / games)
+    }
+  }
+
+  times
+}
+
+const long_batches = Plan { seed: 1, variants: 60, stages: 2, first_batch: 200, keep_one_in: 3 }
+
+test "every fourth machine is ten times as slow, and a restart doesn't change that" {
+  plan = Plan { ..long_batches, seed: u32(each(0..4)) }
+  (_, log) = run_with_log(plan, Conditions { machines: 12, crashes: each(0, 10) })
+  for id, times in game_times(log, 12) {
+    (least, most) = if [3, 7, 11].has(id) { (400ms, 1s) } else { (40ms, 100ms) }
+    expect times.keys() is [time] and least <= time <= most
+  }
+}
+
+test "a promoted variant finishes its next stage before a slow machine finishes its first" {
+  plan = Plan { ..long_batches, seed: u32(each(0..10)), keep_one_in: 2 }
+  (_, log) = run_with_log(plan, Conditions { machines: 4 })
+  second_stage = log.find_where(entry => entry.event is :decided(:ranked(1, _)))
+    else panic("some variant finishes the second stage")
+
+  slow = log[..second_stage].filter(entry => entry.machine == 3)
+  expect slow.any(entry => entry.event is :decided(:assigned(_)))
+  expect not slow.any(entry => entry.event is :decided(:ranked(_, _)))
+}
+
+test "the playtest doesn't wait for a slow machine's last batch" {
+  plan = Plan { seed: u32(each(0..10)), variants: 4, stages: 1, first_batch: 1000, keep_one_in: 2 }
+  (playtest, log) = run_with_log(plan, Conditions { machines: 4 })
+  expect log.any(entry => entry.event is :decided(:moved(_, 3)))
+
+  // The slow machine would need at least 400 seconds, and a quick one needs at most 100 a batch.
+  expect playtest.elapsed < 210s
+}
