@@ -48,6 +48,14 @@ test "without faults, each message arrives once and soon" {
   expect network.traffic == Traffic { sent: 1000 }
 }
 
+test "a late message takes from 1 to 90 seconds, so it can outlast a lease" {
+  var network = Network(NetworkFaults { late: 75, repeated: 75 }, random.new(1))
+  var late = List<Duration>()
+  for _ in 0..1000 { late.append(network.send().filter(delay => delay > 20ms)) }
+  late.sort()
+  expect 1s <= late[0] < 2s and 89s < late[late.size - 1] <= 90s
+}
+
 test "faults come at their rates, and are counted" {
   var network = Network(NetworkFaults { lost: 50, repeated: 20, late: 10 }, random.new(1))
   var fates = List<List<Duration>>()

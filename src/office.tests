@@ -65,6 +65,9 @@ fn audit(plan: Plan, conditions: Conditions) -> Playtest {
   }
 
   expect owed.is_empty() and playtest.costs.games_played == spent
+  expect playtest.costs.crashes == log.count(entry => entry.event is :crashed)
+  expect playtest.costs.moves == log.count(entry => entry.event is :decided(:moved(_, _)))
+  expect playtest.elapsed == log.last()?.time
   expect playtest.ladder.standings().size == plan.variants
   for counted in playtest.ladder.standings() {
     _ = check_tally(plan, counted, games_by_end_of(plan, reached[counted.variant]))
@@ -165,4 +168,45 @@ test "the playtest doesn't wait for a slow machine's last batch" {
 
   // The slow machine would need at least 400 seconds, and a quick one needs at most 100 a batch.
   expect playtest.elapsed < 210s
+}
+
+test "a crashed machine plays nothing until it restarts, 10 to 120 seconds later" {
+  (_, log) = run_with_log(long_batches, Conditions { ..stormy, crashes: 50 })
+  var down_since = Map<MachineId, Duration>(), outages = List<Duration>()
+  for entry in log {
+    match entry.event {
+      :crashed => expect down_since.put(entry.machine, entry.time) is none
+      :restarted => {
+        since = down_since.swap_remove(entry.machine) else panic("only a crashed machine restarts")
+        outages.push(entry.time - since)
+      }
+      :played(_, _, _) => expect not down_since.has(entry.machine)
+      :decided(_) => {}
+    }
+  }
+
+  expect outages.min() == 10s and outages.max() == 120s
+}
+
+// When each message that's on its way will arrive.
+fn Office.arrivals(edit self) -> List<Duration> {
+  var times = List<Duration>()
+  while @timeline.advance() is some(due) {
+    if due is :report(_, _) | :order(_, _) { times.push(@timeline.now) }
+  }
+
+  times
+}
+
+test "reports and orders are lost, repeated and delayed as the network decides" (seed: u32) {
+  var office = Office(Plan { ..small, seed }, Conditions { ..stormy, crashes: 0 })
+  var same_network = copy office.network
+  if each(true, false) {
+    office.wake(0)
+  } else {
+    var machine = Machine.boot(100ms, 0s)
+    office.deliver_report(0, machine.wake(0s))
+  }
+
+  expect office.arrivals() == same_network.send().sorted()
 }
