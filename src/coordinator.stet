@@ -44,13 +44,6 @@ pub fn Coordinator.new(plan: Plan, edit rng: random.Rng) -> Coordinator {
   Coordinator { ladder: Ladder(plan), starting_order }
 }
 
-spec fn tally_in(report: Report) -> Tally? {
-  match report {
-    :progress(tally) => tally
-    :ready(request) => request.finished
-  }
-}
-
 spec fn Coordinator.is_held_by_another(
   self,
   now: Duration,
@@ -69,7 +62,7 @@ pub fn Coordinator.receive(
   claim @ladder.continues(old @ladder)
 
   // Games that are still needed count, whoever holds the batch by now.
-  claim if tally_in(report) is some(tally) and (old @ladder).needs(tally) {
+  claim if report.tally() is some(tally) and (old @ladder).needs(tally) {
     @ladder.trials[tally.variant].saved == tally
   }
 

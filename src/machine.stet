@@ -11,6 +11,9 @@ pub type Machine {
   pub readonly activity: Activity,
   pub readonly wake_at: Duration,  // When its round ends, or it next asks for work.
 }
+  // It tells the coordinator its true speed, which decides whether its batch moves.
+  claim if @activity is :asking(request) { request.game_time == @game_time }
+  claim every method { @game_time == old @game_time }
 
 pub fn Machine.boot(game_time: Duration, now: Duration) -> Machine {
   request = Request { free_since: now, game_time, finished: none }
@@ -24,6 +27,13 @@ fn Machine.start_round(edit self, now: Duration, batch: Batch) {
 
 // Call this at `wake_at`. It returns the message to send.
 pub fn Machine.wake(edit self, now: Duration) -> Report {
+  // A round takes the batch's own tally further, and never past the batch's end.
+  claim if old @activity is :playing(batch) {
+    result.tally() is some(tally)
+      and batch.tally.is_start_of(tally)
+      and batch.tally.games < tally.games <= batch.goal
+  }
+
   match @activity {
     :asking(request) => {
       @wake_at = now + ask_interval

@@ -27,5 +27,12 @@ pub data Request {
 // From a machine to the coordinator.
 pub type Report = progress(Tally) | ready(Request)
 
+pub spec fn Report.tally(self) -> Tally? {
+  match self {
+    :progress(tally) => tally
+    :ready(request) => request.finished
+  }
+}
+
 // From the coordinator to a machine.
 pub type Order = play(batch: Batch, free_since: Duration) | stop(Variant)
