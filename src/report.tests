@@ -1,5 +1,7 @@
-import ./ladder { Plan }
-import ./office { Costs }
+import ./ladder { Plan, Trial }
+import ./network { NetworkFaults }
+import ./office { Conditions, Costs }
+import ./race { Setup }
 
 // The stages end at 10 and 30 games. Each pair is a variant and how many games it reports.
 fn playtest_of(count: ladder.VariantCount, reports: [(Int, Int)], played: List<Int>) -> Playtest {
@@ -64,4 +66,85 @@ test "wrapping keeps every word, within the width" (count: u8) {
   text = wrapped(words)
   expect text.words().map(word => "{word}") == words
   expect text.lines().all(line => line.size <= line_width)
+}
+
+// The lines below a heading, as far as the next blank one.
+fn section(text: Str, heading: Str) -> List<Text> {
+  lines = text.lines()
+  start = lines.find_where(line => line.starts_with(heading)) else panic("the heading is there")
+  size = lines[start..].find_where(line => line.is_empty()) else lines.size - start
+  lines[start + 1..start + size].map(line => "{line}")
+}
+
+// A table's cells are at least two spaces apart.
+fn cells(row: Str) -> List<Text> {
+  row.split_text("  ").map(cell => "{cell.trim()}").filter(cell => not cell.is_empty())
+}
+
+fn read_number(text: Str) -> Int {
+  text.trim_prefix("#").replace(",", "").to_int() else panic("it's a number")
+}
+
+fn read_bonus(text: Str) -> Bonus {
+  match text.words().list() {
+    ["nothing"] => Bonus {}
+    [squares, "ahead"] => Bonus { head_start: read_number(squares) }
+    [rerolls, "reroll" | "rerolls"] => Bonus { rerolls: read_number(rerolls) }
+    [squares, "ahead,", rerolls, "reroll" | "rerolls"] => Bonus {
+      head_start: read_number(squares),
+      rerolls: read_number(rerolls),
+    }
+    else => panic("it's a bonus")
+  }
+}
+
+// A share is printed to one decimal place.
+fn is_share(text: Str, games: Int, of: Tally) -> Bool {
+  tenths = read_number(text.replace(".", ""))
+  2 * (tenths * of.games - 1000 * games).abs() <= of.games
+}
+
+fn stormy_playtest(plan: Plan) -> Playtest {
+  network = NetworkFaults { lost: 10, repeated: 10, late: 10 }
+  office.run(plan, Conditions { machines: 8, crashes: 10, network }, _ => {})
+}
+
+// The trials as the report should order them, worked out without the ladder's standings.
+fn best_first(playtest: Playtest) -> List<Trial> {
+  playtest.ladder.trials.sorted_by(trial => (-trial.stage, trial.saved.gap(), trial.saved.variant))
+}
+
+fn check_leaders(playtest: Playtest, count: Size) {
+  rows = section(write(playtest, count), "LEADERS")[1..].map(row => cells(row))
+  expect rows.size == min(count, playtest.ladder.plan.variants)
+  for place, trial in best_first(playtest).first_items(count) {
+    entry = trial.saved
+    [variant, second, third, stage, a, b, c, gap, counted, played] = rows[place] else {
+      panic("a row has ten cells")
+    }
+
+    expect read_number(variant) == entry.variant and read_number(stage) == trial.stage + 1
+    expect Setup { second: read_bonus(second), third: read_bonus(third) }
+      == variants.setup(entry.variant)
+    expect is_share(a, entry.wins(:first), entry) and is_share(b, entry.wins(:second), entry)
+    expect is_share(c, entry.wins(:third), entry) and is_share(gap, entry.gap(), entry)
+    expect read_number(counted) == entry.games
+    expect read_number(played) == playtest.costs.games_played[entry.variant]
+  }
+}
+
+test "the leaders' table names the right bonuses for every variant in the catalog" {
+  plan = Plan { seed: 1, variants: 1024, stages: 2, first_batch: 20, keep_one_in: 10 }
+  check_leaders(stormy_playtest(plan), 1024)
+}
+
+type Few = Int where 1 <= it <= 40
+type Steps = Int where 1 <= it <= 4
+
+fn plan_of(seed: u32, count: Few, stages: Steps) -> Plan {
+  Plan { seed, variants: count, stages, first_batch: 30, keep_one_in: 2 }
+}
+
+test "the leaders read back as the best trials" (seed: u32, count: Few, stages: Steps, shown: Few) {
+  check_leaders(stormy_playtest(plan_of(seed, count, stages)), shown)
 }
