@@ -148,3 +148,68 @@ fn plan_of(seed: u32, count: Few, stages: Steps) -> Plan {
 test "the leaders read back as the best trials" (seed: u32, count: Few, stages: Steps, shown: Few) {
   check_leaders(stormy_playtest(plan_of(seed, count, stages)), shown)
 }
+
+// Each of a section's subheadings, with the words that are listed below it.
+fn groups(lines: [Text]) -> List<(Text, List<Text>)> {
+  var found = List<(Text, List<Text>)>()
+  for line in lines {
+    if not line.starts_with("  ") {
+      found.push((line, []))
+      continue
+    }
+
+    for word in line.words() { found[found.size - 1].1.push(word) }
+  }
+
+  found
+}
+
+test "every stage and promotion is printed" (seed: u32, count: Few, stages: Steps) {
+  playtest = stormy_playtest(plan_of(seed, count, stages))
+  text = write(playtest, 1)
+  rows = section(text, "LADDER")[1..].map(row => cells(row).map(cell => read_number(cell)))
+  expect rows.size == stages
+
+  var promoted = List<(Text, List<Text>)>()
+  for at, rung in playtest.ladder.stages {
+    reached = playtest.ladder.trials.count(trial => trial.stage >= at)
+    went_on = playtest.ladder.trials.count(trial => trial.stage > at)
+    expect rows[at] == [at + 1, [30, 60, 120, 240][at], [30, 90, 210, 450][at], reached, went_on]
+    if went_on > 0 {
+      words = rung.promotions.map(each => "#{each.variant}({each.rank}/{each.among})")
+      promoted.push(("Stage {at + 1} to {at + 2}:", words))
+    }
+  }
+
+  if promoted.is_empty() { promoted.push(("None.", [])) }
+  expect groups(section(text, "PROMOTIONS")) == promoted
+}
+
+test "the games spent are printed for every variant, best first" (
+  seed: u32,
+  count: Few,
+  stages: Steps,
+) {
+  playtest = stormy_playtest(plan_of(seed, count, stages))
+  var printed = List<(Int, Int, Int, Int)>()
+  for (heading, words) in groups(section(write(playtest, 1), "GAMES SPENT")) {
+    ["Stage", stage, games, "games", "each:"] = heading.words().list() else panic("it's a stage")
+    counted = read_number(games)
+    for word in words {
+      (variant, extra) = word.cut('+')
+      played = counted + read_number(extra else "0")
+      printed.push((read_number(variant), read_number(stage), counted, played))
+    }
+  }
+
+  expect printed == best_first(playtest).map(trial => {
+    variant = Int(trial.saved.variant)
+    (variant, trial.stage + 1, Int(trial.saved.games), playtest.costs.games_played[variant])
+  })
+}
+
+test "a promotion's trace line gives its stage and rank" {
+  event = Event.decided(:promoted(2, Promotion { variant: 7, rank: 5, among: 19 }))
+  expect trace_line(Entry { time: 61m, machine: 0, event })
+    == "1:01:00 #7 is promoted to stage 4, ranking 5 of 19\n"
+}
