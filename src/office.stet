@@ -53,8 +53,10 @@ type Office {
   unseen: List<Entry> = [],
 }
 
-// Runs a whole playtest, and shows each event to `observe` as it happens.
-pub fn run<E>(plan: Plan, conditions: Conditions, observe: fn(Entry) fails E) -> Playtest {
+// Runs a whole playtest, and shows each event to `observe` as it happens. It can't read the real
+// clock or real random numbers, so the same plan and conditions give the same run.
+pub fn run<E>(plan: Plan, conditions: Conditions, observe: fn(Entry) fails E) -> Playtest
+    uses nothing {
   claim if succeeds { result.ladder.is_complete() and result.ladder.plan == plan }
 
   var office = Office(plan, conditions)

@@ -10,7 +10,7 @@ import ./variants
 
 const line_width = 96
 
-pub fn write(playtest: Playtest, leader_count: Size) -> Text {
+pub fn write(playtest: Playtest, leader_count: Size) -> Text uses nothing {
   [
     ladder_table(playtest.ladder),
     promotions(playtest.ladder),
@@ -106,7 +106,7 @@ fn totals(playtest: Playtest) -> Text {
     + "{late.with_commas()} late, {repeated.with_commas()} repeated\n"
 }
 
-pub fn trace_line(entry: Entry) -> Text {
+pub fn trace_line(entry: Entry) -> Text uses nothing {
   "{clock_text(entry.time)} {event_text(entry.event, "machine {entry.machine + 1}")}\n"
 }
 
