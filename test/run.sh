@@ -17,6 +17,9 @@ expect_variants default 324
 expect_line default '^ +5 +8,100 +12,100 +[1-9][0-9]* +0$'
 "$PROGRAM" | diff default -
 
+# This is the row that README.md shows.
+expect_line default '^#10 +1 ahead +2 ahead +5 +35\.1 +33\.0 +31\.9 +3\.2 +12,100 +12,250$'
+
 # The most variants, stages and machines, and then the worst faults.
 "$PROGRAM" --variants 1024 --stages 11 --keep-one-in 2 --machines 1024 --first-batch 10 > largest
 expect_variants largest 1024
@@ -25,3 +28,11 @@ expect_variants worst 100
 
 "$PROGRAM" --help > help
 expect_line help usage
+
+# A report that can't be written isn't a success.
+if [ -w /dev/full ]; then
+  status=0
+  "$PROGRAM" > /dev/full 2> lost || status=$?
+  [ "$status" -eq 3 ] || { echo "lost output exited with $status"; exit 1; }
+  expect_line lost 'the output is incomplete'
+fi
