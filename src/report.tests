@@ -119,9 +119,11 @@ fn check_leaders(playtest: Playtest, count: Size) {
   expect rows.size == min(count, playtest.ladder.plan.variants)
   for place, trial in best_first(playtest).first_items(count) {
     entry = trial.saved
-    [variant, second, third, stage, a, b, c, gap, counted, played] = rows[place] else {
-      panic("a row has ten cells")
-    }
+    [variant, second, third, ..] = rows[place] else panic("a row has its bonuses")
+
+    // A share of 100.0 is only one space from its neighbor.
+    numbers = rows[place][3..].join(" ")
+    [stage, a, b, c, gap, counted, played] = numbers.words().list() else panic("a row is whole")
 
     expect read_number(variant) == entry.variant and read_number(stage) == trial.stage + 1
     expect Setup { second: read_bonus(second), third: read_bonus(third) }
@@ -136,6 +138,11 @@ fn check_leaders(playtest: Playtest, count: Size) {
 test "the leaders' table names the right bonuses for every variant in the catalog" {
   plan = Plan { seed: 1, variants: 1024, stages: 2, first_batch: 20, keep_one_in: 10 }
   check_leaders(stormy_playtest(plan), 1024)
+}
+
+test "a seat that won every game has a share of 100" {
+  plan = Plan { seed: 1, variants: 20, stages: 1, first_batch: 1, keep_one_in: 2 }
+  check_leaders(stormy_playtest(plan), 20)
 }
 
 type Few = Int where 1 <= it <= 40
