@@ -90,10 +90,16 @@ pub fn Ladder.new(plan: Plan) -> Ladder {
 }
 
 // How many games the variant's tally will have at the end of its present batch.
-pub fn Ladder.goal(self, variant: Variant) -> Size { @stages[@trials[variant].stage].games }
+pub fn Ladder.goal(self, variant: Variant) -> Size {
+  claim result == games_by_end_of(@plan, @trials[variant].stage)
+
+  @stages[@trials[variant].stage].games
+}
 
 // A paused variant has finished its batch, and gets no more games unless it's promoted.
 pub fn Ladder.is_paused(self, variant: Variant) -> Bool {
+  claim result == @stages[@trials[variant].stage].has_finished(variant)
+
   @trials[variant].saved.games == @goal(variant)
 }
 
