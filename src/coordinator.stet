@@ -74,8 +74,8 @@ pub fn Coordinator.receive(
 
   // A free machine only goes without work if every unfinished batch is leased to another.
   claim if report is :ready(_) and result.order is not some(:play(_, _)) {
-    every variant in 0..@ladder.plan.variants {
-      @ladder.is_paused(variant) or @is_held_by_another(now, sender, variant)
+    every variant, trial in @ladder.trials {
+      @ladder.stages[trial.stage].has_finished(variant) or @is_held_by_another(now, sender, variant)
     }
   }
 
