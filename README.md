@@ -34,20 +34,44 @@ say. `tally`, `stage` and `ladder` keep the counts and decide the promotions. `o
 `timeline` are the simulation. NOTES.md has the decisions that the brief left open.
 
 ## What's proved
-These hold whatever tallies reach the ladder, however late and however often.
+These hold whatever tallies reach the ladder, however late and however often. One that has another
+seed, or a variant that the playtest doesn't have, is ignored.
 - A promoted variant was in the top fraction of those then finished at its stage, and one that's in
   the top fraction of any stage but the last is promoted at once.
 - No variant is promoted twice from a stage, or has games counted beyond the stage that it was
   promoted to.
+- The ladder has the plan's variants, stages, batch lengths and fraction, from start to end.
 - All the variants ranked at a stage have the same number of games.
 - A tally of N games counts each of its variant's first N games exactly once, for the seat that won it.
+  Every saved or ranked tally has the playtest's seed, and the games that ranked a variant at a stage
+  are the first of its saved ones.
 - A saved tally never shrinks, and no variant is dropped or demoted. If a playtest ends, every variant
   has been ranked at each stage that it reached.
+- The final standings list every variant once, with all of its saved games. A later stage comes first,
+  then the smaller gap, and then the lower number, so gaps from different stages are never compared.
+
+These hold for each message, in whatever order they come.
+- The coordinator saves a tally that takes its variant's batch further, whoever holds that batch by then.
+- A batch that it hands out resumes the saved tally, and ends with the variant's present stage.
+- A machine that asks is given work, unless every unfinished batch is under another's unexpired lease.
+- A machine's round extends its batch's own tally, and never goes past the batch's end.
+
+The proofs start from the plan and stop at the standings, so they don't cover reading the options or
+printing. They take "the seat that won a game" from the game's code, which is only proved to end
+without a panic. The rest are about calls that return, and overflows and indexes are checked at run
+time. The compiler also checks that the simulation and the report can't read the real clock or real
+random numbers.
 
 ## What's only tested
-- That the playtest ends, and how batches are leased, moved and resumed. Whole runs with generated
-  faults are audited from their events, and their tallies are compared with games played afresh.
-- The game's rules, the batches' lengths, the count of games played, the order of the leaders across
-  stages, the printed report, and that the same options give the same report.
+- That the playtest ends, which batch a machine is given, and when a lease expires or a batch moves.
+  Whole runs with generated faults are audited from their events, and their tallies are compared with
+  games played afresh.
+- That new variants start in a shuffled order, that every fourth machine is slow and nobody waits for
+  it, and that crashes and the network's faults happen as described.
+- The game's rules, against a plain version, and the catalog's numbering, for all 1,024 variants.
+- The printed report, which is read back and compared with the playtest. That includes the bonuses
+  that the leaders' table gives for each of the 1,024 variants.
+- The options, the exit codes, the trace, the count of games played, and that the same options give the
+  same report.
 - That the leader is a good one. It's a statistical search, and can miss the very fairest. On ten
   seeds, it's among the best five of an exhaustive playtest that takes over fifty times the games.
