@@ -115,6 +115,15 @@ test "one sound machine plays no game twice" {
   expect playtest.costs.games_played == playtest.ladder.trials.map(trial => Int(trial.saved.games))
 }
 
+test "late messages don't make a lone machine play a game twice" {
+  playtest = audit(
+    Plan { seed: 41, variants: 4, stages: 3, first_batch: 100, keep_one_in: 2 },
+    Conditions { machines: 1, network: NetworkFaults { late: 50 } },
+  )
+
+  expect playtest.costs.games_played == playtest.ladder.trials.map(trial => Int(trial.saved.games))
+}
+
 test "later stages are played while the first is still going" {
   (_, log) = run_with_log(small, stormy)
   expect log.find_where(entry => entry.event is :decided(:ranked(1, _))) is some(second_stage)
