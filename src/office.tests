@@ -219,3 +219,58 @@ test "reports and orders are lost, repeated and delayed as the network decides" 
 
   expect office.arrivals() == same_network.send().sorted()
 }
+
+// The variant and the goal of the batch that each machine is playing.
+fn Office.batches(self) -> List<(Variant, Size)?> {
+  @desks.map(desk => {
+    :playing(batch) = (try desk.machine).activity else return none
+    (batch.tally.variant, batch.goal)
+  })
+}
+
+// Checks that a machine is only stopped if its batch has moved or been finished since it began. A
+// batch belongs to the machine that it was last offered to, until it's finished.
+fn audit_stops(seed: u32, conditions: Conditions) {
+  plan = Plan { seed, variants: 8, stages: 4, first_batch: 100, keep_one_in: 2 }
+  var office = Office(plan, conditions)
+  var owners = Map<(Variant, Size), MachineId>()
+  var may_stop = List.filled(conditions.machines, false)
+  while not office.coordinator.ladder.is_complete() {
+    before = office.batches()
+    office.step()
+    for entry in office.unseen {
+      match entry.event {
+        :decided(:assigned(batch)) => owners[(batch.tally.variant, batch.goal)] = entry.machine
+        :decided(:ranked(_, counted)) => _ = owners.swap_remove((counted.variant, counted.games))
+        else => {}
+      }
+    }
+
+    for id, playing in office.batches() {
+      if playing is some(batch) {
+        if owners.get(batch) != id { may_stop[id] = true }
+      } else if before[id] is not none {
+        // It leaves a batch by itself only at the end of a round, when it finishes or crashes.
+        expect may_stop[id] or office.unseen.any(entry => entry.event is :played(_, _, _))
+        may_stop[id] = false
+      }
+    }
+
+    office.unseen.clear()
+  }
+}
+
+test "no office stops a machine whose batch is still its own" (
+  seed: u32,
+  machines: Few,
+  faults: (Chance, Chance, Chance, Chance),
+) {
+  (crashes, lost, repeated, late) = faults
+  network = NetworkFaults { lost, repeated, late }
+  audit_stops(seed, Conditions { machines, crashes, network })
+}
+
+test "old messages, however many, don't stop a machine whose batch is still its own" {
+  network = NetworkFaults { repeated: 75, late: 50 }
+  audit_stops(u32(each(0..20)), Conditions { machines: each(1, 4), network })
+}
