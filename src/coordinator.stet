@@ -66,6 +66,9 @@ pub fn Coordinator.receive(
     @ladder.trials[tally.variant].saved == tally
   }
 
+  // An order is only meant for the batch, or the request, that the report was about.
+  claim if result.order is some(order) { order.free_since() == report.free_since() }
+
   // A batch resumes the saved tally, and ends with the stage that the variant was promoted to.
   claim if result.order is some(:play(batch, _)) {
     trial = @ladder.trials[batch.tally.variant]
@@ -81,9 +84,9 @@ pub fn Coordinator.receive(
 
   var decisions = List<Decision>()
   order = match report {
-    :progress(tally) => {
+    :progress(tally, free_since) => {
       @record(tally, edit decisions)
-      @renew_or_stop(now, sender, tally.variant)
+      if @renew(now, sender, tally.variant) { none } else { Order.stop(free_since) }
     }
     :ready(request) => {
       if request.finished is some(tally) { @record(tally, edit decisions) }
@@ -101,16 +104,12 @@ fn Coordinator.record(edit self, tally: Tally, edit decisions: List<Decision>) {
   for promotion in promotions { decisions.push(:promoted(at, promotion)) }
 }
 
-fn Coordinator.renew_or_stop(
-  edit self,
-  now: Duration,
-  sender: MachineId,
-  variant: Variant,
-) -> Order? {
-  edit lease = @leases.get(variant) else return :stop(variant)
-  if lease.holder != sender { return :stop(variant) }
+// Returns false if the batch isn't the sender's any more.
+fn Coordinator.renew(edit self, now: Duration, sender: MachineId, variant: Variant) -> Bool {
+  edit lease = @leases.get(variant) else return false
+  if lease.holder != sender { return false }
   lease.expires = now + lease_time
-  none
+  true
 }
 
 // If there's no work, there's no answer, and the machine asks again later.

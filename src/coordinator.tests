@@ -41,19 +41,19 @@ test "each machine gets its own variant, until none is left" {
 test "a machine that has restarted resumes its own batch from the saved tally" {
   var coordinator = coordinator_of(3)
   batch = coordinator.start(0)
-  expect coordinator.receive(1s, 0, :progress(played(batch, 4))) == Response {}
+  expect coordinator.receive(1s, 0, :progress(played(batch, 4), 0s)) == Response {}
   expect coordinator.ask(2s, 0) == Batch { tally: played(batch, 4), goal: 10 }
 }
 
 test "a silent machine's batch moves, and its late report counts once" {
   var coordinator = coordinator_of(1)
   batch = coordinator.start(0)
-  _ = coordinator.receive(10s, 0, :progress(played(batch, 4)))
+  _ = coordinator.receive(10s, 0, :progress(played(batch, 4), 0s))
   expect coordinator.ask(39s, 1) is none
   expect coordinator.ask(40s, 1) == Batch { tally: played(batch, 4), goal: 10 }
 
-  expect coordinator.receive(41s, 0, :progress(played(batch, 8))).order == :stop(0)
-  expect coordinator.receive(42s, 1, :progress(played(batch, 6))).order is none
+  expect coordinator.receive(41s, 0, :progress(played(batch, 8), 0s)).order == :stop(0s)
+  expect coordinator.receive(42s, 1, :progress(played(batch, 6), 0s)).order is none
   expect coordinator.ladder.trials[0].saved == played(batch, 8)
   expect not coordinator.ladder.is_complete()
 
@@ -81,11 +81,11 @@ test "a much quicker machine takes a batch over, but only when there's nothing e
   other = coordinator.start(quickest)
   expect other.tally.variant != slow.tally.variant
 
-  _ = coordinator.receive(1s, 0, :progress(played(slow, 4)))
+  _ = coordinator.receive(1s, 0, :progress(played(slow, 4), 0s))
   expect coordinator.ask(1s, twice_as_quick) is none
   expect coordinator.ask(2s, quickest, played(other, 10))
     == Batch { tally: played(slow, 4), goal: 10 }
-  expect coordinator.receive(3s, 0, :progress(played(slow, 6))).order == :stop(slow.tally.variant)
+  expect coordinator.receive(3s, 0, :progress(played(slow, 6), 0s)).order == :stop(0s)
   expect coordinator.ask(3s, 0) is none
 }
 
@@ -123,7 +123,7 @@ fn coordinator_after(reports: [(Variant, Size)]) -> Coordinator {
 fn progress(variant: Variant, games: Size) -> Report {
   var tally = Tally(1, variant)
   tally.play_until(games)
-  :progress(tally)
+  :progress(tally, 0s)
 }
 
 test "unheld batches go out by latest stage, and then by most games" {
@@ -150,7 +150,7 @@ test "a machine gets the batch that it held before one of a later stage, and tha
 test "a lease lasts 30 seconds, and then its batch goes out before a new variant" {
   var coordinator = coordinator_of(9)
   batch = coordinator.start(0)
-  _ = coordinator.receive(0s, 0, :progress(played(batch, 4)))
+  _ = coordinator.receive(0s, 0, :progress(played(batch, 4), 0s))
   unreported = coordinator.start(1)
   for sender in 2..5 {
     expect coordinator.ask(29.999s, sender) is some(fresh)
@@ -167,6 +167,6 @@ test "finishing any stage frees the variant, and stops a machine that's still pl
   for sender in 0..2 { expect coordinator.start(sender).goal == 3 }
   for variant in 0..2 { _ = coordinator.receive(1s, 7, progress(variant, 3)) }
 
-  expect coordinator.receive(2s, each(0, 1), progress(0, 2)).order == :stop(0)
+  expect coordinator.receive(2s, each(0, 1), progress(0, 2)).order == :stop(0s)
   expect coordinator.ask(2s, 2)?.goal == 7
 }

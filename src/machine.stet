@@ -4,7 +4,7 @@ import ./tally { Tally }
 
 const ask_interval = 3s
 
-pub type Activity = asking(Request) | playing(Batch)
+pub type Activity = asking(Request) | playing(batch: Batch, free_since: Duration)
 
 pub type Machine {
   game_time: Duration,
@@ -20,26 +20,36 @@ pub fn Machine.boot(game_time: Duration, now: Duration) -> Machine {
   Machine { game_time, activity: :asking(request), wake_at: now }
 }
 
+fn Machine.free_since(self) -> Duration {
+  match @activity {
+    :asking(request) => request.free_since
+    :playing(_, free_since) => free_since
+  }
+}
+
 fn Machine.start_round(edit self, now: Duration, batch: Batch) {
-  @activity = :playing(batch)
+  @activity = :playing(batch, @free_since())
   @wake_at = now + @game_time * batch.round_size()
 }
 
 // Call this at `wake_at`. It returns the message to send.
 pub fn Machine.wake(edit self, now: Duration) -> Report {
   // A round takes the batch's own tally further, and never past the batch's end.
-  claim if old @activity is :playing(batch) {
+  claim if old @activity is :playing(batch, _) {
     result.tally() is some(tally)
       and batch.tally.is_start_of(tally)
       and batch.tally.games < tally.games <= batch.goal
   }
+
+  // The answer will repeat this time, so the machine will heed it if it hasn't moved on by then.
+  claim result.free_since() == @free_since()
 
   match @activity {
     :asking(request) => {
       @wake_at = now + ask_interval
       :ready(request)
     }
-    :playing(batch) => @play_round(now, batch)
+    :playing(batch, _) => @play_round(now, batch)
   }
 }
 
@@ -49,7 +59,7 @@ fn Machine.play_round(edit self, now: Duration, batch: Batch) -> Report {
   tally.play_until(tally.games + batch.round_size())
   if tally.games < batch.goal {
     @start_round(now, Batch { ..batch, tally })
-    return :progress(tally)
+    return :progress(tally, @free_since())
   }
 
   request = Request { free_since: now, game_time: @game_time, finished: tally }
@@ -59,13 +69,19 @@ fn Machine.play_round(edit self, now: Duration, batch: Batch) -> Report {
 }
 
 pub fn Machine.receive(edit self, now: Duration, order: Order) {
+  // An order that's meant for an older batch changes nothing.
+  claim if order.free_since() != (old self).free_since() { self == old self }
+
+  // A free machine takes up the batch that answers its request.
+  claim if old @activity is :asking(request)
+      and order is :play(batch, free_since)
+      and free_since == request.free_since {
+    @activity == :playing(batch, free_since)
+  }
+
+  if order.free_since() != @free_since() { return }
   match order {
-    :play(batch, free_since) => if @activity is :asking(request)
-        and request.free_since == free_since {
-      @start_round(now, batch)
-    }
-    :stop(variant) => if @activity is :playing(batch) and batch.tally.variant == variant {
-      self = Machine.boot(@game_time, now)
-    }
+    :play(batch, _) => if @activity is :asking(_) { @start_round(now, batch) }
+    :stop(_) => if @activity is :playing(_, _) { self = Machine.boot(@game_time, now) }
   }
 }

@@ -24,7 +24,7 @@ test "a free machine keeps asking for work" {
 test "a machine resumes a tally, reports each round, and repeats its last report" {
   var machine = resumed()
   expect machine.wake_at == 3.5s
-  expect machine.wake(3.5s) == :progress(played(35))
+  expect machine.wake(3.5s) == :progress(played(35), 0s)
   expect machine.wake_at == 4s
   for now in [4s, 7s] {
     expect machine.wake(now) is :ready(request) and request.finished == played(40)
@@ -39,10 +39,16 @@ test "a repeated order is ignored, during its batch and after it" {
   expect machine == before
 }
 
-test "a machine stops only the variant that it's told to" {
+test "a machine stops only the batch that it's told to" {
   var machine = resumed()
-  machine.receive(2s, :stop(8))
-  expect machine == resumed()
-  machine.receive(2s, :stop(7))
+  machine.receive(2s, :stop(0s))
   expect machine == Machine.boot(100ms, 2s)
+
+  // It's given the same variant again, and then a copy of the old order arrives.
+  machine.receive(3s, :play(Batch { tally: played(10), goal: 40 }, 2s))
+  before = copy machine
+  machine.receive(4s, :stop(0s))
+  expect machine == before
+  machine.receive(4s, :stop(2s))
+  expect machine == Machine.boot(100ms, 4s)
 }

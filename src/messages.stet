@@ -1,7 +1,10 @@
 // What the machines and the coordinator say to each other. Any message may be lost, repeated or
 // late, so each one makes sense by itself. Every time is measured from the start of the playtest.
+//
+// A machine comes free, asks for one batch and plays it. Every message about that batch gives the
+// time when it came free, which tells it from a message about an older one, even of the same
+// variant.
 import ./tally { Tally }
-import ./variants { Variant }
 
 pub type MachineId = Size
 
@@ -19,20 +22,33 @@ pub fn Batch.round_size(self) -> Size {
 }
 
 pub data Request {
-  free_since: Duration,  // The answer repeats this, to tell it from an answer to an older request.
-  game_time: Duration,   // How long the machine takes over one game.
-  finished: Tally?,      // The machine's last batch, which it repeats until it has new work.
+  free_since: Duration,
+  game_time: Duration,  // How long the machine takes over one game.
+  finished: Tally?,     // The machine's last batch, which it repeats until it has new work.
 }
 
 // From a machine to the coordinator.
-pub type Report = progress(Tally) | ready(Request)
+pub type Report = progress(tally: Tally, free_since: Duration) | ready(Request)
 
 pub spec fn Report.tally(self) -> Tally? {
   match self {
-    :progress(tally) => tally
+    :progress(tally, _) => tally
     :ready(request) => request.finished
   }
 }
 
+pub spec fn Report.free_since(self) -> Duration {
+  match self {
+    :progress(_, free_since) => free_since
+    :ready(request) => request.free_since
+  }
+}
+
 // From the coordinator to a machine.
-pub type Order = play(batch: Batch, free_since: Duration) | stop(Variant)
+pub type Order = play(batch: Batch, free_since: Duration) | stop(free_since: Duration)
+
+pub fn Order.free_since(self) -> Duration {
+  match self {
+    :play(_, free_since) | :stop(free_since) => free_since
+  }
+}

@@ -122,7 +122,7 @@ fn Office.wake(edit self, id: MachineId) {
   var machine = @desks[id].machine else return
   if machine.wake_at != now { return }  // An order or a crash has changed its plans.
 
-  if machine.activity is :playing(batch) {
+  if machine.activity is :playing(batch, _) {
     @note(id, :played(batch.tally.variant, batch.tally.games, batch.round_size()))
   }
 

@@ -223,7 +223,7 @@ test "reports and orders are lost, repeated and delayed as the network decides" 
 // The variant and the goal of the batch that each machine is playing.
 fn Office.batches(self) -> List<(Variant, Size)?> {
   @desks.map(desk => {
-    :playing(batch) = (try desk.machine).activity else return none
+    :playing(batch, _) = (try desk.machine).activity else return none
     (batch.tally.variant, batch.goal)
   })
 }
