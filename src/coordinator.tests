@@ -170,3 +170,21 @@ test "finishing any stage frees the variant, and stops a machine that's still pl
   expect coordinator.receive(2s, each(0, 1), progress(0, 2)).order == :stop(0s)
   expect coordinator.ask(2s, 2)?.goal == 7
 }
+
+test "a machine that's still playing a finished batch is stopped, even if it holds the next one" {
+  var coordinator = coordinator_of(2)
+  batches = [coordinator.start(0), coordinator.start(1)]
+  for batch in batches {
+    _ = coordinator.receive(1s, 7, :progress(played(batch, 10), 0s))
+  }
+
+  promoted = coordinator.ladder.stages[0].promotions[0].variant
+  sender = batches.find_where(batch => batch.tally.variant == promoted) else panic("it was started")
+
+  // A copy of its first request arrives late, and it will ignore the answer.
+  request = Request { free_since: 0s, game_time: 100ms, finished: none }
+  expect coordinator.receive(2s, sender, :ready(request)).order is some(:play(next, _))
+    and next.goal == 30
+  expect coordinator.receive(3s, sender, :progress(played(batches[sender], 4), 0s)).order
+    == :stop(0s)
+}
