@@ -69,6 +69,20 @@ pub fn Coordinator.receive(
   // An order is only meant for the batch, or the request, that the report was about.
   claim if result.order is some(order) { order.free_since() == report.free_since() }
 
+  // A machine that reports progress plays on just if its batch is unfinished and leased to it.
+  claim if report is :progress(tally, free_since) {
+    is_holder = @leases.get(tally.variant) is some(lease) and lease.holder == sender
+    is_finished = any rung in @ladder.stages {
+      tally.games <= rung.games and rung.has_finished(tally.variant)
+    }
+
+    if is_holder and not is_finished {
+      result.order is none
+    } else {
+      result.order == :stop(free_since)
+    }
+  }
+
   // A batch resumes the saved tally, and ends with the stage that the variant was promoted to.
   claim if result.order is some(:play(batch, _)) {
     trial = @ladder.trials[batch.tally.variant]
