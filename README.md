@@ -15,7 +15,7 @@ It prints the ladder, each promotion with the rank that earned it, the leaders, 
 every variant. The default run's leaders begin:
 
     variant  2nd seat  3rd seat           stage    wins by seat, %  gap  counted  played
-    #10      1 ahead   2 ahead                5   35.1  33.0  31.9  3.2   12,100  12,250
+    #10      1 ahead   2 ahead                5   35.1  33.0  31.9  3.2   12,100  12,200
 
 `gap` is the best seat's share of the wins less the worst's. `played` includes games that were lost in
 a crash or played twice, and `counted` doesn't. A bad option exits with 2, and lost output with 3.

@@ -100,7 +100,7 @@ pub fn Coordinator.receive(
   order = match report {
     :progress(tally, free_since) => {
       @record(tally, edit decisions)
-      if @renew(now, sender, tally.variant) { none } else { Order.stop(free_since) }
+      if @renew(now, sender, tally) { none } else { Order.stop(free_since) }
     }
     :ready(request) => {
       if request.finished is some(tally) { @record(tally, edit decisions) }
@@ -118,10 +118,11 @@ fn Coordinator.record(edit self, tally: Tally, edit decisions: List<Decision>) {
   for promotion in promotions { decisions.push(:promoted(at, promotion)) }
 }
 
-// Returns false if the batch isn't the sender's any more.
-fn Coordinator.renew(edit self, now: Duration, sender: MachineId, variant: Variant) -> Bool {
-  edit lease = @leases.get(variant) else return false
-  if lease.holder != sender { return false }
+// Returns false if the batch isn't the sender's any more. The sender may hold the same variant's
+// next batch, and still be playing one that's finished.
+fn Coordinator.renew(edit self, now: Duration, sender: MachineId, progress: Tally) -> Bool {
+  edit lease = @leases.get(progress.variant) else return false
+  if lease.holder != sender or @ladder.has_finished_batch_of(progress) { return false }
   lease.expires = now + lease_time
   true
 }

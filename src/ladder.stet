@@ -103,6 +103,11 @@ pub fn Ladder.is_paused(self, variant: Variant) -> Bool {
   @trials[variant].saved.games == @goal(variant)
 }
 
+// Whether the saved games reach the end of the batch that this tally is from.
+pub fn Ladder.has_finished_batch_of(self, report: Tally) -> Bool {
+  @stages.any(rung => report.games <= rung.games <= @trials[report.variant].saved.games)
+}
+
 pub fn Ladder.is_complete(self) -> Bool {
   // The playtest isn't over until every variant is ranked at each stage that it has reached.
   claim result == every variant, trial in @trials { @stages[trial.stage].has_finished(variant) }

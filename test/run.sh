@@ -18,7 +18,7 @@ expect_line default '^ +5 +8,100 +12,100 +[1-9][0-9]* +0$'
 "$PROGRAM" | diff default -
 
 # This is the row that README.md shows.
-expect_line default '^#10 +1 ahead +2 ahead +5 +35\.1 +33\.0 +31\.9 +3\.2 +12,100 +12,250$'
+expect_line default '^#10 +1 ahead +2 ahead +5 +35\.1 +33\.0 +31\.9 +3\.2 +12,100 +12,200$'
 
 # The most variants, stages and machines, and then the worst faults.
 "$PROGRAM" --variants 1024 --stages 11 --keep-one-in 2 --machines 1024 --first-batch 10 > largest
