@@ -71,7 +71,7 @@ pub fn Coordinator.receive(
 
   // A machine that reports progress plays on just if its batch is unfinished and leased to it.
   claim if report is :progress(tally, free_since) {
-    is_holder = @leases.get(tally.variant) is some(lease) and lease.holder == sender
+    is_holder = (old @leases).get(tally.variant) is some(lease) and lease.holder == sender
     is_finished = any rung in @ladder.stages {
       tally.games <= rung.games and rung.has_finished(tally.variant)
     }
@@ -89,10 +89,12 @@ pub fn Coordinator.receive(
     batch.tally == trial.saved and batch.goal == @ladder.stages[trial.stage].games
   }
 
-  // A free machine only goes without work if every unfinished batch is leased to another.
+  // A free machine only goes without work if every unfinished batch was, and is, leased to another.
   claim if report is :ready(_) and result.order is not some(:play(_, _)) {
     every variant, trial in @ladder.trials {
-      @ladder.stages[trial.stage].has_finished(variant) or @is_held_by_another(now, sender, variant)
+      @ladder.stages[trial.stage].has_finished(variant)
+        or (@is_held_by_another(now, sender, variant)
+          and (old self).is_held_by_another(now, sender, variant))
     }
   }
 
