@@ -18,7 +18,8 @@ every variant. The default run's leaders begin:
     #10      1 ahead   2 ahead                5   35.1  33.0  31.9  3.2   12,100  12,200
 
 `gap` is the best seat's share of the wins less the worst's. `played` includes games that were lost in
-a crash or played twice, and `counted` doesn't. A bad option exits with 2, and lost output with 3.
+a crash or played twice, and `counted` doesn't. A bad option exits with 2, and a report that can't be
+written with 3. A closed pipe, as after `| head`, ends it quietly with 141.
 
 The default run takes well under a second, and 100 million games take about 13 seconds. With 1,024
 variants and machines, and every fault at its highest, it takes about three minutes.

@@ -36,3 +36,8 @@ if [ -w /dev/full ]; then
   [ "$status" -eq 3 ] || { echo "lost output exited with $status"; exit 1; }
   expect_line lost 'the output is incomplete'
 fi
+
+# Nor is a trace whose reader has gone, but that ends quietly, as other commands do.
+{ "$PROGRAM" --trace 2> closed || echo $? > status; } | head -n 1 > /dev/null
+expect_line status '^141$'
+[ ! -s closed ] || { echo "a closed pipe printed: $(cat closed)"; exit 1; }
