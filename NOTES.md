@@ -4,9 +4,13 @@
 - **Can the coordinator crash?** SPEC.md has only the office machines crash, so the coordinator, which
   keeps the saved tallies, stays up.
 - **May a stage promote more than its fraction in all?** Here it may. A promotion is judged against those
-  finished at that moment, and isn't taken back when fairer variants finish later.
+  finished at that moment, and isn't taken back when fairer variants finish later. Over 200 seeds,
+  the default run promoted from 108 to 132 of its 324 variants, where a third is 108.
 - **Are "the games spent on each" those counted or those played, and on each leader or each variant?**
   The report gives both numbers, for every variant.
+- **Must a very large office on a very bad day be quick to simulate?** SPEC.md gives no sizes, so 1,024
+  machines with every fault at 75 percent are allowed, and take minutes. Idle machines ask for work
+  every 3 seconds, and each request looks through every variant. Lower limits would rule such runs out.
 
 ## Rules that must always hold
 1. A variant is promoted only if it ranks in the top fraction of those then finished at its stage.
@@ -31,6 +35,10 @@
 - A machine takes 40 to 100 ms over a game, and every fourth one takes ten times as long.
 - A machine reports every 25 games. Its batch may move after 30 seconds of silence, or to a machine that
   is over twice as quick and has nothing else to do. Its late reports still count, if they add games.
+- A machine is only stopped if its batch has moved or been finished. It plays on until that order arrives.
+- A batch counts as moved once it's offered to another machine, even if that one never hears of it.
+- `--late` and `--repeated` apply to the messages that aren't lost. A repeated message's second copy
+  always takes 1 to 90 seconds, even with `--late 0`, and isn't counted as late.
 - A crashed machine forgets everything, and restarts 10 to 120 seconds later.
 - A round counts as played when it ends. One that's stopped partway isn't among the games spent.
 - The playtest ends when every variant has finished its batch and no promotion is due.

@@ -21,8 +21,9 @@ every variant. The default run's leaders begin:
 a crash or played twice, and `counted` doesn't. A bad option exits with 2, and a report that can't be
 written with 3. A closed pipe, as after `| head`, ends it quietly with 141.
 
-The default run takes well under a second, and 100 million games take about 13 seconds. With 1,024
-variants and machines, and every fault at its highest, it takes about three minutes.
+The default run takes well under a second, and 100 million games take 13 to 20 seconds on the default 8
+machines. Idle machines cost time too, since they keep asking for work. With 1,024 variants and
+machines, and every fault at its highest, the default batches take three or four minutes.
 
 ## The game
 Three players race over 30 squares with one die. Mud on squares 9, 16 and 23 halves the next roll,
@@ -55,6 +56,9 @@ These hold for each message, in whatever order they come.
 - The coordinator saves a tally that takes its variant's batch further, whoever holds that batch by then.
 - A batch that it hands out resumes the saved tally, and ends with the variant's present stage.
 - A machine that asks is given work, unless every unfinished batch is under another's unexpired lease.
+- A machine that reports progress is told to stop, unless its batch is unfinished and leased to it.
+- An order is marked for the request or the batch that it answers, and a machine ignores one that isn't
+  marked for its present one. A free machine takes up the batch that answers its request.
 - A machine's round extends its batch's own tally, and never goes past the batch's end.
 
 The proofs start from the plan and stop at the standings, so they don't cover reading the options or
@@ -67,6 +71,8 @@ random numbers.
 - That the playtest ends, which batch a machine is given, and when a lease expires or a batch moves.
   Whole runs with generated faults are audited from their events, and their tallies are compared with
   games played afresh.
+- That a machine stops when it's told to, and that in whole runs no late message stops one whose batch
+  has been its own all along.
 - That new variants start in a shuffled order, that every fourth machine is slow and nobody waits for
   it, and that crashes and the network's faults happen as described.
 - The game's rules, against a plain version, and the catalog's numbering, for all 1,024 variants.
