@@ -1,27 +1,26 @@
 # Notes
 
 ## Open questions
-- **Can the coordinator crash?** SPEC.md has only the office machines crash, so the coordinator, which
-  keeps the saved tallies, stays up.
-- **May a stage promote more than its fraction in all?** Here it may. A promotion is judged against those
-  finished at that moment, and isn't taken back when fairer variants finish later. Over 200 seeds,
-  the default run promoted from 108 to 132 of its 324 variants, where a third is 108.
-- **Are "the games spent on each" those counted or those played, and on each leader or each variant?**
-  The report gives both numbers, for every variant.
-- **Must a very large office on a very bad day be quick to simulate?** SPEC.md gives no sizes, so 1,024
-  machines with every fault at 75 percent are allowed, and take minutes. Idle machines ask for work
-  every 3 seconds, and each request looks through every variant. Lower limits would rule such runs out.
+None.
 
 ## Rules that must always hold
 1. A variant is promoted only if it ranks in the top fraction of those then finished at its stage.
-2. No variant is promoted twice from one stage, and none gets a longer batch without a promotion.
+2. No variant is promoted twice from one stage, and none gets a longer batch on the ladder without a
+   promotion. Entering the final isn't a promotion, and changes nothing that the ladder counted.
 3. Variants are only compared on equal numbers of games.
 4. No numbered game is counted twice or skipped, wherever a variant is resumed.
 5. A variant that has earned a promotion gets it at once, without waiting for slower trials.
 6. A crash or a late report never loses a variant or sets its saved tally back, and the playtest ends.
 7. The same options give the same report.
+8. A finalist is out only when beaten by more than the margin, on equal numbers of games.
+9. The final ends, and never counts more games than its budget.
+10. Given the seed, the budget and the finalists' ladder tallies, no crash, message or number of
+    machines changes the FINAL section.
 
 ## Other rules
+- The coordinator, which keeps the saved tallies, stays up. Only the machines crash.
+- A stage may promote more than its fraction in all. A promotion is judged against those finished at
+  that moment, and isn't taken back when fairer variants finish later.
 - The top fraction is rounded down, so a stage promotes nobody until `--keep-one-in` variants have
   finished it. A small playtest may never reach its last stages.
 - A tie in the gap goes to the lower-numbered variant. The catalog lists milder bonuses first, by
@@ -41,6 +40,26 @@
   always takes 1 to 90 seconds, even with `--late 0`, and isn't counted as late.
 - A crashed machine forgets everything, and restarts 10 to 120 seconds later.
 - A round counts as played when it ends. One that's stopped partway isn't among the games spent.
-- The playtest ends when every variant has finished its batch and no promotion is due.
+- The ladder ends when every variant has finished its batch and no promotion is due.
 - A fault's chance is at most 75 percent, since runs near 100 would seem to hang. The other limits in
   `--help` come from the catalog's size, and from keeping game numbers within range.
+- The largest office on the worst day may be slow to simulate.
+
+### The final
+- It starts when the ladder ends. A variant enters once, however often it's invited, and even if it's
+  also a leader.
+- A heat is judged only when everyone still in has finished it. At n games, a finalist is out if its
+  gap, in games, exceeds the smallest by more than 3√n, with no rounding. It gets no more batches.
+- The last one in wins, so a lone finalist wins without playing, whatever the budget.
+- The budget is for games counted beyond the ladder's, so wasted games don't use it. A heat starts
+  only if all of it fits.
+- A finalist's heat is one batch, which is leased, moved and stopped as the ladder's are. Of the
+  unheld ones, that with the most games goes out first, and then the higher in the ladder's standings.
+- A round of a ladder batch is the ladder's waste, even if it ends during the final. So the ladder's
+  games played can be more with `--final` than without.
+- Finalists are listed by more games, then smaller gap, then lower number. `Undecided:` is one line,
+  however many it names.
+- `Final:` lists every finalist, as `#7:0` if it played no heat. Both of its numbers have commas.
+- `--verdict` replaces only the report, so `--trace` still prints before it.
+- Inviting a variant that the playtest doesn't have, or giving `--invite`, `--final-games` or
+  `--verdict` without `--final`, exits with 2 before any output, and names that option.
