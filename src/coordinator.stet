@@ -1,6 +1,8 @@
-// The rules that the coordinator follows. It keeps the ladder, and leases each unfinished batch to
-// a machine. Leases only save work: the ladder stays right even if two machines play one batch.
+// The rules that the coordinator follows. It keeps the ladder and then any final, and leases each
+// unfinished batch to a machine. Leases only save work: the counts stay right even if two machines
+// play one batch.
 import random
+import ./final { Final, Terms }
 import ./ladder { Ladder, Plan }
 import ./messages { Batch, MachineId, Order, Report, Request }
 import ./stage { Promotion }
@@ -14,15 +16,26 @@ type Lease { holder: MachineId, game_time: Duration, expires: Duration }
 
 pub type Coordinator {
   pub readonly ladder: Ladder,
+  pub readonly terms: Terms?,  // Without these, there's no final.
+  pub readonly final: Final? = none,
   starting_order: List<Variant>,
   leases: Map<Variant, Lease> = Map(),
 }
   // Each of the playtest's variants has a place in the starting order.
   claim every variant in 0..@ladder.plan.variants { @starting_order.has(variant) }
 
+  // A final starts just when the ladder ends, with the finalists and the budget that were asked
+  // for.
+  claim (@final is not none) == (@terms is not none and @ladder.is_complete())
+  claim if @final is some(final) and @terms is some(terms) {
+    final.entrants == terms.entrants(@ladder.standings()) and final.budget == terms.budget
+  }
+
 pub type Decision =
   | ranked(stage: Size, tally: Tally)
   | promoted(stage: Size, promotion: Promotion)
+  | finished_heat(heat: Size, tally: Tally)
+  | put_out(heat: Size, variant: Variant)
   | assigned(Batch)
   | moved(variant: Variant, from: MachineId)
 
@@ -30,8 +43,8 @@ pub type Decision =
 pub data Response { order: Order? = none, decisions: List<Decision> = [] }
 
 // The variants start in a random order, or the first promotions would all go to the mildest.
-pub fn Coordinator.new(plan: Plan, edit rng: random.Rng) -> Coordinator {
-  claim result.ladder.plan == plan
+pub fn Coordinator.new(plan: Plan, edit rng: random.Rng, take terms: Terms? = none) -> Coordinator {
+  claim result.ladder.plan == plan and result.terms == terms
 
   var starting_order = List<Variant>()
   for variant in 0..plan.variants {
@@ -41,7 +54,11 @@ pub fn Coordinator.new(plan: Plan, edit rng: random.Rng) -> Coordinator {
   }
 
   rng.shuffle(edit starting_order)
-  Coordinator { ladder: Ladder(plan), starting_order }
+  Coordinator { ladder: Ladder(plan), terms, starting_order }
+}
+
+pub fn Coordinator.is_done(self) -> Bool {
+  if @final is some(final) { final.is_over() } else { @ladder.is_complete() }
 }
 
 spec fn Coordinator.is_held_by_another(
@@ -59,11 +76,18 @@ pub fn Coordinator.receive(
   sender: MachineId,
   report: Report,
 ) -> Response {
-  claim @ladder.continues(old @ladder)
+  claim @ladder.continues(old @ladder) and @terms == old @terms
+
+  // Nothing that happens in the final changes the ladder.
+  claim if old @final is not none { @ladder == old @ladder }
 
   // Games that are still needed count, whoever holds the batch by now.
   claim if report.tally() is some(tally) and (old @ladder).needs(tally) {
     @ladder.trials[tally.variant].saved == tally
+  }
+
+  claim if report.tally() is some(tally) and old @final is some(before) and before.needs(tally) {
+    @final is some(after) and after.has_saved(tally)
   }
 
   // An order is only meant for the batch, or the request, that the report was about.
@@ -72,8 +96,16 @@ pub fn Coordinator.receive(
   // A machine that reports progress plays on just if its batch is unfinished and leased to it.
   claim if report is :progress(tally, free_since) {
     is_holder = (old @leases).get(tally.variant) is some(lease) and lease.holder == sender
-    is_finished = any rung in @ladder.stages {
-      tally.games <= rung.games and rung.has_finished(tally.variant)
+    is_finished = if @final is some(final) {
+      not any batch in final.batches(), start in final.next.starts {
+        batch.tally.variant == tally.variant
+          and start.variant == tally.variant
+          and start.games < tally.games
+      }
+    } else {
+      any rung in @ladder.stages {
+        tally.games <= rung.games and rung.has_finished(tally.variant)
+      }
     }
 
     if is_holder and not is_finished {
@@ -84,9 +116,14 @@ pub fn Coordinator.receive(
   }
 
   // A batch resumes the saved tally, and ends with the stage that the variant was promoted to.
-  claim if result.order is some(:play(batch, _)) {
+  claim if result.order is some(:play(batch, _)) and @final is none {
     trial = @ladder.trials[batch.tally.variant]
     batch.tally == trial.saved and batch.goal == @ladder.stages[trial.stage].games
+  }
+
+  // In the final, it's for one that's still in, and ends with a heat that fits the budget.
+  claim if result.order is some(:play(batch, _)) and @final is some(final) {
+    not final.is_over() and final.next.saved.has(batch.tally) and batch.goal == final.next.games
   }
 
   // A free machine only goes without work if every unfinished batch was, and is, leased to another.
@@ -95,6 +132,14 @@ pub fn Coordinator.receive(
       @ladder.stages[trial.stage].has_finished(variant)
         or (@is_held_by_another(now, sender, variant)
           and (old self).is_held_by_another(now, sender, variant))
+    }
+  }
+
+  claim if report is :ready(_) and result.order is not some(:play(_, _)) and @final is some(final) {
+    final.is_over() or every entry in final.next.saved {
+      entry.games == final.next.games
+        or (@is_held_by_another(now, sender, entry.variant)
+          and (old self).is_held_by_another(now, sender, entry.variant))
     }
   }
 
@@ -114,17 +159,33 @@ pub fn Coordinator.receive(
 }
 
 fn Coordinator.record(edit self, tally: Tally, edit decisions: List<Decision>) {
+  if edit @final is some(final) {
+    :finished(heat, out) = final.record(tally) else return
+    _ = @leases.swap_remove(tally.variant)
+    decisions.push(:finished_heat(heat, tally))
+    for entry in out { decisions.push(:put_out(heat, entry.variant)) }
+    return
+  }
+
   :finished(at, promotions) = @ladder.record(tally) else return
   _ = @leases.swap_remove(tally.variant)
   decisions.push(:ranked(at, tally))
   for promotion in promotions { decisions.push(:promoted(at, promotion)) }
+  if @terms is some(terms) and @ladder.is_complete() { @final = Final(@ladder, terms) }
 }
 
 // Returns false if the batch isn't the sender's any more. The sender may hold the same variant's
 // next batch, and still be playing one that's finished.
 fn Coordinator.renew(edit self, now: Duration, sender: MachineId, progress: Tally) -> Bool {
   edit lease = @leases.get(progress.variant) else return false
-  if lease.holder != sender or @ladder.has_finished_batch_of(progress) { return false }
+  if lease.holder != sender { return false }
+  is_finished = if @final is some(final) {
+    not final.is_playing_batch_of(progress)
+  } else {
+    @ladder.has_finished_batch_of(progress)
+  }
+
+  if is_finished { return false }
   lease.expires = now + lease_time
   true
 }
@@ -137,13 +198,13 @@ fn Coordinator.assign(
   request: Request,
   edit decisions: List<Decision>,
 ) -> Order? {
-  variant = try @choose(now, sender, request.game_time)
+  batch = try @choose(now, sender, request.game_time)
+  variant = batch.tally.variant
   lease = Lease { holder: sender, game_time: request.game_time, expires: now + lease_time }
   if @leases.put(variant, lease) is some(earlier) and earlier.holder != sender {
     decisions.push(:moved(variant, earlier.holder))
   }
 
-  batch = Batch { tally: @ladder.trials[variant].saved, goal: @ladder.goal(variant) }
   decisions.push(:assigned(batch))
   :play(batch, request.free_since)
 }
@@ -161,7 +222,6 @@ fn Coordinator.opening(
   game_time: Duration,
   variant: Variant,
 ) -> Opening? {
-  if @ladder.is_paused(variant) { return none }
   lease = @leases.get(variant) else return :unheld
   if lease.holder == sender { return :already_held }
   if now >= lease.expires { return :unheld }
@@ -171,14 +231,25 @@ fn Coordinator.opening(
 }
 
 // Prefers a later stage, and then a tally with more games, so that new variants come last.
-fn Coordinator.choose(self, now: Duration, sender: MachineId, game_time: Duration) -> Variant? {
+fn Coordinator.choose(self, now: Duration, sender: MachineId, game_time: Duration) -> Batch? {
+  if @final is some(final) {
+    offers = final.batches().filter_map(batch => {
+      opening = try @opening(now, sender, game_time, batch.tally.variant)
+      (batch, (Int(opening), -batch.tally.games))
+    })
+
+    return (try offers.min_by(offer => offer.1)).0
+  }
+
   offers = @starting_order.filter_map(variant => {
+    if @ladder.is_paused(variant) { return none }
     opening = try @opening(now, sender, game_time, variant)
     trial = @ladder.trials[variant]
     Offer { variant, priority: (Int(opening), -trial.stage, -trial.saved.games) }
   })
 
-  offers.min_by(offer => offer.priority)?.variant
+  chosen = (try offers.min_by(offer => offer.priority)).variant
+  Batch { tally: @ladder.trials[chosen].saved, goal: @ladder.goal(chosen) }
 }
 
 type Offer { variant: Variant, priority: (Int, Int, Int) }

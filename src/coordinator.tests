@@ -188,3 +188,67 @@ test "a machine that's still playing a finished batch is stopped, even if it hol
   expect coordinator.receive(3s, sender, :progress(played(batches[sender], 4), 0s)).order
     == :stop(0s)
 }
+
+// Its stages end at 1, 3 and 7 games. #0 has finished the second and #1 only the first, so heat 1
+// takes them to 6 games, and heat 2 to 12. So few games put nobody out.
+fn coordinator_in_final(budget: final.Budget = 100) -> Coordinator {
+  var rng = random.new(1)
+  plan = Plan { seed: 1, variants: 2, stages: 3, first_batch: 1, keep_one_in: 2 }
+  var coordinator = Coordinator(plan, edit rng, Terms { leaders: 2, budget })
+  for (variant, games) in [(0, 1), (1, 1), (0, 3)] {
+    expect coordinator.final is none and not coordinator.is_done()
+    _ = coordinator.receive(0s, 7, progress(variant, games))
+  }
+
+  coordinator
+}
+
+test "the final starts when the ladder ends, and resumes the saved tallies" {
+  var coordinator = coordinator_in_final()
+  ladder = copy coordinator.ladder
+  batches = [coordinator.start(0), coordinator.start(1)]
+  expect batches.map(batch => batch.tally) == ladder.standings()
+    and batches.all(each => each.goal == 6)
+
+  // The first to finish waits for the other.
+  expect coordinator.ask(1s, 0, played(batches[0], 6)) is none
+  expect coordinator.ask(2s, 1, played(batches[1], 6))?.goal == 12
+  expect coordinator.ladder == ladder and not coordinator.is_done()
+}
+
+test "a heat that's over the budget is given to nobody" {
+  var coordinator = coordinator_in_final(7)
+  expect coordinator.is_done() and coordinator.ask(0s, 0) is none
+}
+
+test "a finalist plays on past the ends of stages that it never reached" {
+  var coordinator = coordinator_in_final()
+  _ = coordinator.start(0)
+  expect coordinator.start(1).tally.variant == 1
+  for games in [2, 4, 2, 3] {
+    expect coordinator.receive(1s, 1, progress(1, games)).order is none
+  }
+}
+
+test "a machine that's still playing the ladder or an earlier heat is stopped, even if it holds the next" {
+  var coordinator = coordinator_in_final()
+  expect coordinator.start(0).tally.variant == 0
+  expect coordinator.receive(1s, 0, progress(0, 2)).order == :stop(0s)
+
+  for variant in 0..2 { _ = coordinator.receive(2s, 7, progress(variant, 6)) }
+  expect coordinator.ask(2s, 0) is some(next) and next.tally.variant == 0 and next.goal == 12
+  expect coordinator.receive(3s, 0, progress(0, 5)).order == :stop(0s)
+  expect coordinator.receive(3s, 0, progress(0, 7)).order is none
+}
+
+test "a finalist's batch moves from a silent machine, or to a much quicker one" {
+  var coordinator = coordinator_in_final()
+  batch = coordinator.start(0)
+  _ = coordinator.start(1)
+  _ = coordinator.receive(1s, 0, progress(0, 4))
+  expect coordinator.ask(29s, twice_as_quick) is none
+
+  (now, sender) = each((31s, 2), (2s, quickest))
+  expect coordinator.ask(now, sender) == Batch { tally: played(batch, 4), goal: 6 }
+  expect coordinator.receive(now, 0, progress(0, 5)).order == :stop(0s)
+}

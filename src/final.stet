@@ -68,6 +68,13 @@ pub fn Final.batches(self) -> List<Batch> {
   if @is_over() { [] } else { @next.batches() }
 }
 
+// Whether this tally is from one of those batches, and not from an earlier heat or the ladder.
+pub fn Final.is_playing_batch_of(self, report: Tally) -> Bool {
+  if @is_over() { return false }
+  at = @next.starts.find_where(start => start.variant == report.variant) else return false
+  @next.starts[at].games < report.games and @next.saved[at].games < @next.games
+}
+
 // Heats are numbered from 1.
 pub type Outcome =
   | stale  // The tally had no game that was still needed.
@@ -76,10 +83,14 @@ pub type Outcome =
 
 pub spec fn Final.needs(self, report: Tally) -> Bool { not @is_over() and @next.needs(report) }
 
+pub spec fn Final.has_saved(self, report: Tally) -> Bool {
+  @next.saved.has(report) or any heat in @judged { heat.saved.has(report) }
+}
+
 // Takes in a tally from any machine, however late it is and however often it comes.
 pub fn Final.record(edit self, report: Tally) -> Outcome {
   claim (result is not :stale) == (old self).needs(report)
-  claim if result is :stale { self == old self }
+  claim if result is :stale { self == old self } else { @has_saved(report) }
   claim @budget == old @budget and @entrants == old @entrants
 
   if @is_over() or not @next.record(report) { return :stale }

@@ -76,7 +76,9 @@ fn bonus_text(bonus: Bonus) -> Text {
   if parts.is_empty() { "nothing" } else { parts.join(", ") }
 }
 
-fn percent(games: Size, of: Tally) -> Text { (100.0 * F64(games) / F64(of.games)).to_fixed(1) }
+fn percent(games: Size, of: Tally, places: Int = 1) -> Text {
+  (100.0 * F64(games) / F64(of.games)).to_fixed(places)
+}
 
 fn games_spent(playtest: Playtest) -> Text {
   var text = "GAMES SPENT, fairest first. #7+25 took 25 more, which were lost or played twice.\n"
@@ -123,6 +125,9 @@ fn event_text(event: Event, machine: Str) -> Text {
     :decided(:ranked(at, entry)) =>
       "#{entry.variant} finishes stage {at + 1} with a gap of {percent(entry.gap(), entry)}%"
     :decided(:promoted(at, promotion)) => "#{promotion.variant} is promoted to stage {at + 2}, ranking {promotion.rank} of {promotion.among}"
+    :decided(:finished_heat(heat, entry)) =>
+      "#{entry.variant} finishes heat {heat} with a gap of {percent(entry.gap(), entry, 2)}%"
+    :decided(:put_out(heat, variant)) => "#{variant} is out after heat {heat}"
   }
 }
 

@@ -220,3 +220,12 @@ test "a promotion's trace line gives its stage and rank" {
   expect trace_line(Entry { time: 61m, machine: 0, event })
     == "1:01:00 #7 is promoted to stage 4, ranking 5 of 19\n"
 }
+
+test "a heat's trace lines give its number, and a gap with two decimals" {
+  var entry = Tally(1, 10)
+  entry.play_until(24_200)
+  expect trace_line(Entry { time: 2h, machine: 0, event: :decided(:finished_heat(1, entry)) })
+    == "2:00:00 #10 finishes heat 1 with a gap of 2.88%\n"
+  expect trace_line(Entry { time: 2h, machine: 0, event: :decided(:put_out(1, 20)) })
+    == "2:00:00 #20 is out after heat 1\n"
+}
