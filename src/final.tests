@@ -1,6 +1,6 @@
 import random
 import ./ladder { Plan }
-import ./race { Seat }
+import ./plain_final { ending, numbers, plain_ending }
 
 fn played(seed: tally.Seed, variant: Variant, games: Size) -> Tally {
   var entry = Tally(seed, variant)
@@ -22,8 +22,6 @@ fn completed(plan: Plan) -> Ladder {
 
 // Its standings begin with #19, and #7 and #14 are far down.
 const flat = Plan { seed: 18, variants: 20, stages: 1, first_batch: 50, keep_one_in: 3 }
-
-fn numbers(tallies: [Tally]) -> List<Int> { tallies.map(entry => Int(entry.variant)) }
 
 test "the leaders and the invited enter, once each" {
   ladder = completed(flat)
@@ -65,61 +63,6 @@ test "a heat is judged when its last finalist finishes, and one that's out plays
   expect final.record(played(18, 14, 125)) == :stale
   expect final.batches().map(batch => (Int(batch.tally.variant), Int(batch.goal))).sorted()
     == [(7, 200), (11, 200), (19, 200)]
-}
-
-// How a final ends. Each row is a variant, its last heat, its games and its gap.
-pub data Ending { rows: List<(Int, Int, Int, Int)>, still_in: List<Int>, games_left: Int }
-
-pub fn ending(final: Final) -> Ending {
-  rows = final.standings().map(each => {
-    (Int(each.tally.variant), Int(each.heat), Int(each.tally.games), Int(each.tally.gap()))
-  })
-
-  Ending { rows, still_in: numbers(final.next.starts).sorted(), games_left: final.games_left }
-}
-
-fn gap_afresh(seed: tally.Seed, variant: Variant, games: Int) -> Int {
-  winners = List.filled_by(games, game => tally.winner(seed, variant, game))
-  wins = Seat.all.map(seat => winners.count(winner => winner == seat)).sorted()
-  wins[2] - wins[0]
-}
-
-// A plain version of the final, which plays every game afresh and in one place.
-pub fn plain_ending(ladder: Ladder, terms: Terms) -> Ending {
-  seed = ladder.plan.seed
-  order = numbers(ladder.standings())
-  var still_in = copy order.first_items(terms.leaders)
-  for variant in terms.invited { still_in.push_unique(variant) }
-
-  var rows = Map<Int, (Int, Int, Int, Int)>()
-  for variant in still_in {
-    games = Int(ladder.trials[variant].saved.games)
-    rows[variant] = (variant, 0, games, gap_afresh(seed, variant, games))
-  }
-
-  var heat = 1, total = 2 * Int(ladder.trials[order[0]].saved.games), left = Int(terms.budget)
-  while still_in.size > 1 {
-    needed = still_in.sum(variant => total - (rows.get(variant) else panic("it entered")).2)
-    if needed > left { break }
-    left -= needed
-
-    gaps = still_in.map(variant => (variant, gap_afresh(seed, variant, total)))
-    smallest = gaps.map(each => each.1).sorted()[0]
-    still_in.clear()
-    for (variant, gap) in gaps {
-      rows[variant] = (variant, heat, total, gap)
-      if (gap - smallest).pow(2) <= 9 * total { still_in.push(variant) }
-    }
-
-    heat += 1
-    total *= 2
-  }
-
-  Ending {
-    rows: rows.values().sorted_by(row => (-row.2, row.3, row.0)),
-    still_in: still_in.sorted(),
-    games_left: left,
-  }
 }
 
 type Leaders = Int where 1 <= it <= 14

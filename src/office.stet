@@ -1,6 +1,7 @@
 // Runs the coordinator and the machines on the simulated network. They share nothing but messages.
 import random
 import ./coordinator { Coordinator, Decision }
+import ./final { Final, Terms }
 import ./ladder { Ladder, Plan }
 import ./machine { Machine }
 import ./messages { MachineId, Order, Report }
@@ -27,12 +28,20 @@ pub data Entry { time: Duration, machine: MachineId, event: Event }
 
 // What the work cost. No node knows all of this, since a crash takes its games with it.
 pub data Costs {
-  games_played: List<Int>,  // For each variant, this includes games that were lost or played twice.
+  // For each variant, these include games that were lost or played twice.
+  games_played: List<Int>,
+  games_played_in_final: List<Int> = [],
   crashes: Int = 0,
   moves: Int = 0,
 }
 
-pub data Playtest { ladder: Ladder, costs: Costs, traffic: Traffic, elapsed: Duration }
+pub data Playtest {
+  ladder: Ladder,
+  final: Final? = none,
+  costs: Costs,
+  traffic: Traffic,
+  elapsed: Duration,
+}
 
 type Due =
   | wake(MachineId)
@@ -55,16 +64,29 @@ type Office {
 
 // Runs a whole playtest, and shows each event to `observe` as it happens. It can't read the real
 // clock or real random numbers, so the same plan and conditions give the same run.
-pub fn run<E>(plan: Plan, conditions: Conditions, observe: fn(Entry) fails E) -> Playtest
-    uses nothing {
+pub fn run<E>(
+  plan: Plan,
+  conditions: Conditions,
+  observe: fn(Entry) fails E,
+  terms: Terms? = none,
+) -> Playtest uses nothing {
   claim if succeeds { result.ladder.is_complete() and result.ladder.plan == plan }
 
-  var office = Office(plan, conditions)
-  var costs = Costs { games_played: List.filled(plan.variants, 0) }
-  while not office.coordinator.ladder.is_complete() {
+  // There's a final just if one was asked for, and it's played to its end on those terms.
+  claim if succeeds { (result.final is none) == (terms is none) }
+  claim if succeeds and result.final is some(final) and terms is some(asked) {
+    final.is_over()
+      and final.budget == asked.budget
+      and final.entrants == asked.entrants(result.ladder.standings())
+  }
+
+  var office = Office(plan, conditions, terms)
+  zeros = List.filled(plan.variants, 0)
+  var costs = Costs { games_played: zeros, games_played_in_final: zeros }
+  while not office.coordinator.is_done() {
     office.step()
     for entry in office.unseen {
-      costs.count(entry.event)
+      costs.count(entry.event, office.coordinator.ladder)
       observe(entry)
     }
 
@@ -73,25 +95,31 @@ pub fn run<E>(plan: Plan, conditions: Conditions, observe: fn(Entry) fails E) ->
 
   Playtest {
     ladder: office.coordinator.ladder,
+    final: office.coordinator.final,
     costs,
     traffic: office.network.traffic,
     elapsed: office.timeline.now,
   }
 }
 
-fn Costs.count(edit self, event: Event) {
+fn Costs.count(edit self, event: Event, ladder: Ladder) {
   match event {
-    :played(variant, _, games) => @games_played[variant] += games
+    // A round of a ladder batch is the ladder's, even if it ends after the final has started.
+    :played(variant, first_game, games) => if first_game < ladder.goal(variant) {
+      @games_played[variant] += games
+    } else {
+      @games_played_in_final[variant] += games
+    }
     :crashed => @crashes += 1
     :decided(:moved(_, _)) => @moves += 1
     :restarted | :decided(_) => {}
   }
 }
 
-fn Office.new(plan: Plan, conditions: Conditions) -> Office {
+fn Office.new(plan: Plan, conditions: Conditions, terms: Terms? = none) -> Office {
   // The dice use only seeds from 0 up, so these numbers are unrelated to any game's.
   var rng = random.new(-1 - Int(plan.seed)), timeline = Timeline.new<Due>(), desks = List<Desk>()
-  coordinator = Coordinator(plan, edit rng)
+  coordinator = Coordinator(plan, edit rng, terms)
   network = Network(conditions.network, random.new(rng.next()))
   for id in 0..conditions.machines {
     game_time = draw_game_time(id, edit rng)

@@ -1,3 +1,4 @@
+import ./plain_final { Ending, ending, plain_ending }
 import ./race { Seat }
 import ./stage { Promotion }
 import ./tally { Tally }
@@ -10,9 +11,13 @@ const stormy = Conditions {
   network: NetworkFaults { lost: 30, repeated: 30, late: 30 },
 }
 
-fn run_with_log(plan: Plan, conditions: Conditions) -> (Playtest, List<Entry>) {
+fn run_with_log(
+  plan: Plan,
+  conditions: Conditions,
+  terms: Terms? = none,
+) -> (Playtest, List<Entry>) {
   var log = List<Entry>()
-  playtest = run(plan, conditions, entry => log.push(entry))
+  playtest = run(plan, conditions, entry => log.push(entry), terms)
   (playtest, log)
 }
 
@@ -230,18 +235,19 @@ fn Office.batches(self) -> List<(Variant, Size)?> {
 
 // Checks that a machine is only stopped if its batch has moved or been finished since it began. A
 // batch belongs to the machine that it was last offered to, until it's finished.
-fn audit_stops(seed: u32, conditions: Conditions) {
+fn audit_stops(seed: u32, conditions: Conditions, terms: Terms? = none) {
   plan = Plan { seed, variants: 8, stages: 4, first_batch: 100, keep_one_in: 2 }
-  var office = Office(plan, conditions)
+  var office = Office(plan, conditions, terms)
   var owners = Map<(Variant, Size), MachineId>()
   var may_stop = List.filled(conditions.machines, false)
-  while not office.coordinator.ladder.is_complete() {
+  while not office.coordinator.is_done() {
     before = office.batches()
     office.step()
     for entry in office.unseen {
       match entry.event {
         :decided(:assigned(batch)) => owners[(batch.tally.variant, batch.goal)] = entry.machine
-        :decided(:ranked(_, counted)) => _ = owners.swap_remove((counted.variant, counted.games))
+        :decided(:ranked(_, counted) | :finished_heat(_, counted)) =>
+          _ = owners.swap_remove((counted.variant, counted.games))
         else => {}
       }
     }
@@ -273,4 +279,107 @@ test "no office stops a machine whose batch is still its own" (
 test "old messages, however many, don't stop a machine whose batch is still its own" {
   network = NetworkFaults { repeated: 75, late: 50 }
   audit_stops(u32(each(0..20)), Conditions { machines: each(1, 4), network })
+}
+
+test "no finalist's machine is stopped while its batch is still its own" {
+  network = NetworkFaults { lost: 20, repeated: 75, late: 50 }
+  conditions = Conditions { machines: each(1, 4), crashes: 5, network }
+  audit_stops(u32(each(0..10)), conditions, Terms { leaders: 8, budget: 25_000 })
+}
+
+// Checks a run with a final against one without, against the plain version, and against its events.
+fn audit_final(plan: Plan, conditions: Conditions, terms: Terms) -> Playtest {
+  (alone, ladder_log) = run_with_log(plan, conditions)
+  (playtest, log) = run_with_log(plan, conditions, terms)
+  expect playtest.ladder == alone.ladder and log[..ladder_log.size] == ladder_log
+  final = playtest.final else panic("a final was asked for")
+  expect ending(final) == plain_ending(alone.ladder, terms)
+
+  // A round belongs to the ladder if the ladder counted its games.
+  var on_ladder = copy alone.costs.games_played, in_final = List.filled(plan.variants, 0)
+  var played = Set<(Int, Int)>(), finished = List<(Int, Int)>(), out = Set<Int>()
+  for entry in log[ladder_log.size..] {
+    match entry.event {
+      :played(variant, first_game, games) => {
+        for game in first_game..first_game + games { played.add((variant, game)) }
+        is_ladder_round = first_game + games <= alone.ladder.trials[variant].saved.games
+        if is_ladder_round { on_ladder[variant] += games } else { in_final[variant] += games }
+      }
+      :decided(:assigned(batch)) => expect not out.has(batch.tally.variant)
+      :decided(:finished_heat(heat, counted)) => {
+        _ = check_tally(plan, counted, alone.ladder.standings()[0].games * Int(2).pow(heat))
+        for game in alone.ladder.trials[counted.variant].saved.games..counted.games {
+          expect played.has((counted.variant, game))
+        }
+
+        finished.push((heat, counted.variant))
+      }
+      :decided(:put_out(heat, variant)) => {
+        expect finished.count(each => each.0 == heat) == final.judged[heat - 1].starts.size
+        expect out.add(variant)
+          and finished.last_where(each => each.1 == variant) == (heat, variant)
+      }
+      :decided(:ranked(_, _) | :promoted(_, _)) => panic("the ladder has ended")
+      :crashed | :restarted | :decided(:moved(_, _)) => {}
+    }
+  }
+
+  Ending { rows, still_in, .. } = ending(final)
+  expect out == Set.of(rows.map(row => row.0)).difference(Set.of(still_in))
+  expect finished.map(each => each.0).is_sorted()
+  expect finished.sorted()
+    == rows.flat_map(row => List.filled_by(row.1, at => (at + 1, row.0))).sorted()
+
+  expect playtest.costs.games_played == on_ladder
+    and playtest.costs.games_played_in_final == in_final
+  expect playtest.costs.crashes == log.count(entry => entry.event is :crashed)
+  expect playtest.costs.moves == log.count(entry => entry.event is :decided(:moved(_, _)))
+  expect log.map(entry => entry.time).is_sorted() and playtest.elapsed == log.last()?.time
+  playtest
+}
+
+type Modest = Int where 1 <= it <= 3000
+
+test "any office plays the same final as the plain version" (
+  seed: u32,
+  size: (Few, Steps, Short),
+  machines: Few,
+  faults: (Chance, Chance, Chance, Chance),
+  asked: (Few, Few, Modest),
+) {
+  (count, stages, first_batch) = size
+  (crashes, lost, repeated, late) = faults
+  (leaders, guest, budget) = asked
+  _ = audit_final(
+    Plan { seed, variants: count, stages, first_batch, keep_one_in: 2 },
+    Conditions { machines, crashes, network: NetworkFaults { lost, repeated, late } },
+    Terms { leaders, invited: [guest % count], budget },
+  )
+}
+
+test "a final goes on through crashes, moves and late reports" {
+  plan = Plan { ..small, seed: u32(each(0..10)) }
+  playtest = audit_final(plan, stormy, Terms { leaders: 4, invited: [0, 29], budget: 15_000 })
+  (alone, _) = run_with_log(plan, stormy)
+  expect playtest.costs.crashes > alone.costs.crashes and playtest.costs.moves > alone.costs.moves
+  expect playtest.final is some(final) and final.judged.size > 1
+}
+
+test "the worst faults only slow a final down" {
+  worst = NetworkFaults { lost: 75, repeated: 75, late: 75 }
+  _ = audit_final(
+    Plan { ..small, variants: 3, stages: 1, first_batch: 20 },
+    Conditions { machines: each(1, 5), crashes: 75, network: worst },
+    Terms { leaders: 3, budget: 180 },
+  )
+}
+
+// When this ladder ends, two machines are still playing rounds of #0 and #1 that others finished.
+test "a round of the ladder is the ladder's waste, though it ends during the final" {
+  plan = Plan { seed: 1, variants: 4, stages: 1, first_batch: 50, keep_one_in: 2 }
+  conditions = Conditions { machines: 4 }
+  playtest = audit_final(plan, conditions, Terms { leaders: 4, budget: 5000 })
+  (alone, _) = run_with_log(plan, conditions)
+  expect alone.costs.games_played == [50, 50, 50, 50]
+  expect playtest.costs.games_played == [75, 75, 50, 50]
 }
