@@ -1,5 +1,6 @@
 // Writes up a playtest. Stages are numbered from 1 here, and from 0 everywhere else.
 import unicode
+import ./final { Final }
 import ./ladder { Ladder }
 import ./network { Traffic }
 import ./office { Entry, Event, Playtest }
@@ -11,13 +12,16 @@ import ./variants
 const line_width = 96
 
 pub fn write(playtest: Playtest, leader_count: Size) -> Text uses nothing {
-  [
+  var sections: List<Text> = [
     ladder_table(playtest.ladder),
     promotions(playtest.ladder),
     leaders(playtest, leader_count),
     games_spent(playtest),
-    totals(playtest),
-  ].join("\n")
+  ]
+
+  if playtest.final is some(final) { sections.push(verdict(final)) }
+  sections.push(totals(playtest))
+  sections.join("\n")
 }
 
 fn ladder_table(ladder: Ladder) -> Text {
@@ -58,7 +62,7 @@ fn leaders(playtest: Playtest, count: Size) -> Text {
       bonus_text(setup.second),
       bonus_text(setup.third),
       "{playtest.ladder.trials[entry.variant].stage + 1}",
-      Seat.all.map(seat => percent(entry.wins(seat), entry).pad_start(5)).join(" "),
+      shares(entry),
       percent(entry.gap(), entry),
       entry.games.with_commas(),
       playtest.costs.games_played[entry.variant].with_commas(),
@@ -74,6 +78,10 @@ fn bonus_text(bonus: Bonus) -> Text {
   if bonus.head_start > 0 { parts.push("{bonus.head_start} ahead") }
   if bonus.rerolls > 0 { parts.push(bonus.rerolls.with_noun("reroll", "rerolls")) }
   if parts.is_empty() { "nothing" } else { parts.join(", ") }
+}
+
+fn shares(entry: Tally) -> Text {
+  Seat.all.map(seat => percent(entry.wins(seat), entry).pad_start(5)).join(" ")
 }
 
 fn percent(games: Size, of: Tally, places: Int = 1) -> Text {
@@ -92,12 +100,74 @@ fn games_spent(playtest: Playtest) -> Text {
     }))
   }
 
+  if playtest.final is some(final) { text += "Final:\n" + spent_in_final(playtest, final) }
   text
 }
 
+fn spent_in_final(playtest: Playtest, final: Final) -> Text {
+  wrapped(final.standings().map(placing => {
+    variant = placing.tally.variant
+    counted = placing.tally.games - playtest.ladder.trials[variant].saved.games
+    extra = playtest.costs.games_played_in_final[variant] - counted
+    text = "#{variant}:{counted.with_commas()}"
+    if extra == 0 { text } else { "{text}+{extra.with_commas()}" }
+  }))
+}
+
+// The FINAL section. It's given only the final, so it can't depend on how the office fared.
+pub fn verdict(final: Final) -> Text uses nothing {
+  "FINAL\n" + heats_table(final) + finalists_table(final) + outcome(final)
+}
+
+fn heats_table(final: Final) -> Text {
+  var rows: List<List<Text>> = [["heat", "games so far", "finalists", "margin", "out"]]
+  for at, heat in final.judged {
+    rows.push([
+      "{at + 1}",
+      heat.games.with_commas(),
+      heat.starts.size.with_commas(),
+      (300.0 / F64(heat.games).sqrt()).to_fixed(2),
+      heat.losers().size.with_commas(),
+    ])
+  }
+
+  unicode.format_table(rows, [:right; 5])
+}
+
+fn finalists_table(final: Final) -> Text {
+  var rows: List<List<Text>> = [
+    ["variant", "2nd seat", "3rd seat", "heat", "wins by seat, %", "gap", "counted"],
+  ]
+
+  for placing in final.standings() {
+    entry = placing.tally
+    setup = variants.setup(entry.variant)
+    rows.push([
+      "#{entry.variant}",
+      bonus_text(setup.second),
+      bonus_text(setup.third),
+      "{placing.heat}",
+      shares(entry),
+      percent(entry.gap(), entry, 2),
+      entry.games.with_commas(),
+    ])
+  }
+
+  unicode.format_table(rows, [:left, :left, :left, :right, :right, :right, :right])
+}
+
+fn outcome(final: Final) -> Text {
+  if final.winner() is some(variant) { return "Winner: #{variant}\n" }
+  still_in = final.standings().filter(placing => final.next.starts.has(placing.tally))
+  "Undecided: {still_in.map(placing => "#{placing.tally.variant}").join(" ")}\n"
+    + "The next heat needs {final.next.cost.with_commas()} games, "
+    + "and the budget has {final.games_left.with_commas()} left.\n"
+}
+
 fn totals(playtest: Playtest) -> Text {
-  counted = playtest.ladder.trials.sum(trial => Int(trial.saved.games))
-  played = playtest.costs.games_played.sum()
+  var counted = playtest.ladder.trials.sum(trial => Int(trial.saved.games))
+  if playtest.final is some(final) { counted += final.budget - final.games_left }
+  played = playtest.costs.games_played.sum() + playtest.costs.games_played_in_final.sum()
   Traffic { sent, lost, late, repeated } = playtest.traffic
   "TOTALS\n"
     + "Games: {counted.with_commas()} counted, {played.with_commas()} played\n"

@@ -1,6 +1,8 @@
+import ./final { Terms }
 import ./ladder { Plan, Trial }
 import ./network { NetworkFaults }
 import ./office { Conditions, Costs }
+import ./plain_final { plain_ending }
 import ./race { Setup }
 
 // The stages end at 10 and 30 games. Each pair is a variant and how many games it reports.
@@ -45,6 +47,41 @@ test "the whole report" {
 
     TOTALS
     Games: 50 counted, 130 played
+    Simulated time: 1:02:03
+    Crashes: 2
+    Batches moved to another machine: 1
+    Messages: 1,200 sent, 3 lost, 4 late, 5 repeated
+
+    """
+}
+
+test "the end of a report with a final" {
+  var playtest = playtest_of(3, [(0, 10), (1, 10), (2, 10), (0, 30)], [30, 45, 55])
+  var final = Final(playtest.ladder, Terms { leaders: 1, invited: [2], budget: 100 })
+  for batch in final.batches() {
+    var entry = copy batch.tally
+    entry.play_until(batch.goal)
+    _ = final.record(entry)
+  }
+
+  playtest.final = final
+  playtest.costs.games_played_in_final = [30, 0, 1300]
+  expect write(playtest, 2).cut_text("Stage 1, 10 games each:\n").1 == """
+      #1+35 #2+45
+    Final:
+      #2:50+1,250 #0:30
+
+    FINAL
+    heat  games so far  finalists  margin  out
+       1            60          2   38.73    0
+    variant  2nd seat  3rd seat  heat    wins by seat, %    gap  counted
+    #2       1 ahead   nothing      1   35.0  45.0  20.0  25.00       60
+    #0       nothing   nothing      1   48.3  18.3  33.3  30.00       60
+    Undecided: #2 #0
+    The next heat needs 120 games, and the budget has 20 left.
+
+    TOTALS
+    Games: 130 counted, 1,460 played
     Simulated time: 1:02:03
     Crashes: 2
     Batches moved to another machine: 1
@@ -104,9 +141,9 @@ fn is_share(text: Str, games: Int, of: Tally) -> Bool {
   2 * (tenths * of.games - 1000 * games).abs() <= of.games
 }
 
-fn stormy_playtest(plan: Plan) -> Playtest {
+fn stormy_playtest(plan: Plan, terms: Terms? = none) -> Playtest {
   network = NetworkFaults { lost: 10, repeated: 10, late: 10 }
-  office.run(plan, Conditions { machines: 8, crashes: 10, network }, _ => {})
+  office.run(plan, Conditions { machines: 8, crashes: 10, network }, _ => {}, terms)
 }
 
 // The trials as the report should order them, worked out without the ladder's standings.
@@ -213,6 +250,64 @@ test "the games spent are printed for every variant, best first" (
     variant = Int(trial.saved.variant)
     (variant, trial.stage + 1, Int(trial.saved.games), playtest.costs.games_played[variant])
   })
+}
+
+type Modest = Int where 1 <= it <= 20_000
+
+test "a final reads back as the plain version's" (
+  seed: u32,
+  count: Few,
+  stages: Steps,
+  finalists: Few,
+  budget: Modest,
+) {
+  terms = Terms { leaders: finalists, invited: [count - 1], budget }
+  playtest = stormy_playtest(plan_of(seed, count, stages), terms)
+  expected = plain_ending(playtest.ladder, terms)
+  text = write(playtest, 1)
+  lines = section(text, "FINAL").map(line => line.words().map(word => "{word}"))
+
+  heats = expected.rows[0].1
+  for heat in 1..=heats {
+    games = best_first(playtest)[0].saved.games * Int(2).pow(heat)
+    took_part = expected.rows.count(row => row.1 >= heat)
+    out = expected.rows.count(row => row.1 == heat and not expected.still_in.has(row.0))
+    printed = lines[heat].map(cell => read_number(cell.replace(".", "")))
+    expect printed == [heat, games, took_part, printed[3], out]
+    expect (F64(printed[3]) - 30_000.0 / F64(games).sqrt()).abs() <= 0.5
+  }
+
+  var spent = List<Text>(), still_in: List<Text> = ["Undecided:"], counted = 0, needed = 0
+  for place, (variant, heat, games, gap) in expected.rows {
+    row = lines[heats + 2 + place]
+    numbers = row.last_items(6).map(cell => read_number(cell.replace(".", "")))
+    expect row[0] == "#{variant}" and numbers[0] == heat and numbers[5] == games
+    expect 2 * (numbers[4] * games - 10_000 * gap).abs() <= games
+
+    in_final = games - playtest.ladder.trials[variant].saved.games
+    extra = playtest.costs.games_played_in_final[variant] - in_final
+    expect extra >= 0
+    spent.push("#{variant}:{in_final.with_commas()}+{extra.with_commas()}".trim_suffix("+0"))
+    counted += in_final
+    if expected.still_in.has(variant) {
+      still_in.push("#{variant}")
+      needed += 2 * expected.rows[0].2 - games
+    }
+  }
+
+  left = (budget - counted).with_commas()
+  expect lines[heats + 2 + expected.rows.size..].map(words => words.join(" "))
+    == match expected.still_in {
+      [winner] => ["Winner: #{winner}"]
+      else => [
+        still_in.join(" "),
+        "The next heat needs {needed.with_commas()} games, and the budget has {left} left.",
+      ]
+    }
+
+  expect groups(section(text, "GAMES SPENT")).last() == ("Final:", spent)
+  counted += playtest.ladder.trials.sum(trial => Int(trial.saved.games))
+  expect section(text, "TOTALS")[0].starts_with("Games: {counted.with_commas()} counted")
 }
 
 test "a promotion's trace line gives its stage and rank" {
