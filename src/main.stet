@@ -1,12 +1,16 @@
 // The command: it reads the options, runs one simulated playtest and prints the report.
 import cli
 import io
+import ./final { Budget, Terms }
 import ./ladder { BatchSize, Plan, StageCount, VariantCount }
 import ./network { NetworkFaults, Percent }
 import ./office { Conditions, MachineCount }
 import ./report
 import ./stage { OneIn }
 import ./tally { Seed }
+import ./variants { Variant }
+
+const default_budget = 5_000_000
 
 // Finds the fairest starting bonuses for a race game, by testing them in stages on simulated office
 // machines and giving the promising ones ever longer batches of games.
@@ -23,13 +27,23 @@ data Options {
   seed: Seed = 1,                // decides the dice, the machines' speeds and the faults
   leaders: VariantCount = 10,    // how many leading variants to describe
   trace: Bool,                   // print each event as it happens, before the report
+  final: VariantCount?,          // settle the first N of the standings in a final
+  invite: List<Variant>,         // add variant V to the final, wherever it stopped
+  final_games: Budget?,          // the most games that the final may count, 5000000 by default
+  verdict: Bool,                 // print just the FINAL section, in place of the whole report
 }
+  where final is not none or invite.is_empty(), "--invite needs --final",
+    final is not none or final_games is none, "--final-games needs --final",
+    final is not none or not verdict, "--verdict needs --final",
+    invite.all(variant => variant < variants),
+    "--invite names a variant that the playtest doesn't have"
 
 Options is cli.Cli {
   crashes as "--crashes PERCENT",
   lost as "--lost PERCENT",
   late as "--late PERCENT",
-  repeated as "--repeated PERCENT"
+  repeated as "--repeated PERCENT",
+  invite as "--invite V"
 }
 
 fn Options.plan(self) -> Plan {
@@ -50,15 +64,23 @@ fn Options.conditions(self) -> Conditions {
   }
 }
 
+fn Options.terms(self) -> Terms? {
+  Terms { leaders: try @final, invited: @invite, budget: @final_games else default_budget }
+}
+
 fn main() -> u8 {
   options = cli.read<Options>("playtest") catch e { return cli.report(e) }
   io.with_stdout(add => {
     playtest = office.run(options.plan(), options.conditions(), entry => {
       if options.trace { add(report.trace_line(entry)) }
-    })
+    }, options.terms())
 
     if options.trace { add("\n") }
-    add(report.write(playtest, options.leaders))
+    if options.verdict and playtest.final is some(final) {
+      add(report.verdict(final))
+    } else {
+      add(report.write(playtest, options.leaders))
+    }
   }) catch e {
     return io.report(3, "playtest: the output is incomplete: {e}")
   }
