@@ -70,6 +70,16 @@ spec fn Coordinator.is_held_by_another(
   @leases.get(variant) is some(lease) and lease.holder != sender and now < lease.expires
 }
 
+spec fn Coordinator.is_from_finished_batch(self, tally: Tally) -> Bool {
+  if @final is some(final) {
+    not final.has_unfinished_batch_for(tally)
+  } else {
+    any rung in @ladder.stages {
+      tally.games <= rung.games and rung.has_finished(tally.variant)
+    }
+  }
+}
+
 pub fn Coordinator.receive(
   edit self,
   now: Duration,
@@ -96,19 +106,7 @@ pub fn Coordinator.receive(
   // A machine that reports progress plays on just if its batch is unfinished and leased to it.
   claim if report is :progress(tally, free_since) {
     is_holder = (old @leases).get(tally.variant) is some(lease) and lease.holder == sender
-    is_finished = if @final is some(final) {
-      not any batch in final.batches(), start in final.next.starts {
-        batch.tally.variant == tally.variant
-          and start.variant == tally.variant
-          and start.games < tally.games
-      }
-    } else {
-      any rung in @ladder.stages {
-        tally.games <= rung.games and rung.has_finished(tally.variant)
-      }
-    }
-
-    if is_holder and not is_finished {
+    if is_holder and not @is_from_finished_batch(tally) {
       result.order is none
     } else {
       result.order == :stop(free_since)
@@ -159,6 +157,8 @@ pub fn Coordinator.receive(
 }
 
 fn Coordinator.record(edit self, tally: Tally, edit decisions: List<Decision>) {
+  claim @is_from_finished_batch(tally) or identical(@leases, old @leases)
+
   if edit @final is some(final) {
     :finished(heat, out) = final.record(tally) else return
     _ = @leases.swap_remove(tally.variant)
@@ -232,14 +232,7 @@ fn Coordinator.opening(
 
 // Prefers a later stage, and then a tally with more games, so that new variants come last.
 fn Coordinator.choose(self, now: Duration, sender: MachineId, game_time: Duration) -> Batch? {
-  if @final is some(final) {
-    offers = final.batches().filter_map(batch => {
-      opening = try @opening(now, sender, game_time, batch.tally.variant)
-      (batch, (Int(opening), -batch.tally.games))
-    })
-
-    return (try offers.min_by(offer => offer.1)).0
-  }
+  if @final is some(final) { return @choose_from(final.batches(), now, sender, game_time) }
 
   offers = @starting_order.filter_map(variant => {
     if @ladder.is_paused(variant) { return none }
@@ -253,3 +246,24 @@ fn Coordinator.choose(self, now: Duration, sender: MachineId, game_time: Duratio
 }
 
 type Offer { variant: Variant, priority: (Int, Int, Int) }
+
+fn Coordinator.choose_from(
+  self,
+  batches: [Batch],
+  now: Duration,
+  sender: MachineId,
+  game_time: Duration,
+) -> Batch? {
+  claim if result is some(chosen) {
+    batches.has(chosen)
+  } else {
+    every batch in batches { @is_held_by_another(now, sender, batch.tally.variant) }
+  }
+
+  offers = batches.filter_map(batch => {
+    opening = try @opening(now, sender, game_time, batch.tally.variant)
+    (batch, (Int(opening), -batch.tally.games))
+  })
+
+  (try offers.min_by(offer => offer.1)).0
+}

@@ -1,8 +1,9 @@
 // The final, which plays ever longer heats among the ladder's leaders, until one of them is left or
 // the next heat is over the budget.
-import ./heat { Heat, games_in, is_field, unbeaten }
-import ./ladder { Ladder, VariantCount }
+import ./heat { Heat, counts_its_cost, finishes_the_same_way, has_no_repeats, is_beaten, unbeaten }
+import ./ladder { Ladder, VariantCount, final_standings_are_fair }
 import ./messages { Batch }
+import ./stage
 import ./tally { Tally }
 import ./variants { Variant }
 
@@ -39,10 +40,41 @@ spec fn follows(heat: Heat, earlier: [Heat], entrants: [Tally]) -> Bool {
   }
 }
 
+spec fn Terms.admits(self, place: Int, entry: Tally) -> Bool {
+  place < @leaders or any variant in @invited { variant == entry.variant }
+}
+
 // The finalists' ladder tallies, in the order of the standings.
 pub fn Terms.entrants(self, standings: [Tally]) -> List<Tally> {
+  claim never panics
+  claim if has_no_repeats(standings) { has_no_repeats(result) }
+  claim if standings.size > 0 { result.size > 0 and result[0] == standings[0] }
+  claim every place, entry in standings {
+    if @admits(place, entry) { result.has(entry) }
+  }
+
+  claim every entry in result {
+    any place in 0..standings.size { standings[place] == entry and @admits(place, entry) }
+  }
+
   var chosen = List<Tally>()
   for place, entry in standings {
+    invariant if has_no_repeats(standings) { has_no_repeats(chosen) }
+    invariant if place > 0 {
+      chosen.size > 0 and chosen[0] == standings[0]
+    } else {
+      chosen.size == 0
+    }
+
+    invariant chosen.size <= place
+    invariant every at in 0..place {
+      if @admits(at, standings[at]) { chosen.has(standings[at]) }
+    }
+
+    invariant every each in chosen {
+      any at in 0..place { standings[at] == each and @admits(at, each) }
+    }
+
     if place < @leaders or @invited.has(entry.variant) { chosen.push(entry) }
   }
 
@@ -51,25 +83,65 @@ pub fn Terms.entrants(self, standings: [Tally]) -> List<Tally> {
 
 pub fn Final.new(ladder: Ladder, terms: Terms) -> Final {
   require ladder.is_complete()
+  claim result.entrants == terms.entrants(ladder.standings()) and result.budget == terms.budget
+  claim every start in result.next.starts { start == ladder.trials[start.variant].saved }
 
+  proof final_standings_are_fair(ladder)
   entrants = terms.entrants(ladder.standings())
   next = Heat(entrants, 2 * entrants[0].games)
   Final { budget: terms.budget, entrants, next, games_left: terms.budget }
 }
 
 pub fn Final.winner(self) -> Variant? {
+  // The last one in wins, and nobody does while there's a rival.
+  claim (result is none) == (@next.starts.size > 1)
+  claim if result is some(variant) {
+    every entry in @next.starts { entry.variant == variant }
+  }
+
   if @next.starts.size == 1 { @next.starts[0].variant } else { none }
 }
 
-pub fn Final.is_over(self) -> Bool { @winner() is not none or @next.cost > @games_left }
+pub fn Final.is_over(self) -> Bool {
+  claim result == (@next.starts.size == 1 or @next.cost > @games_left)
+
+  @winner() is not none or @next.cost > @games_left
+}
+
+// The games counted beyond the ladder's, going by the tallies themselves.
+pub spec fn Final.counted(self) -> Int { @judged.sum(heat => heat.counted()) + @next.counted() }
+
+pub proof fn stays_within_budget(final: Final) {
+  claim 0 <= final.counted() <= final.budget
+  claim if final.is_over() { final.counted() == final.budget - final.games_left }
+
+  prove every heat in final.judged { heat.counted() == heat.cost } by { counts_its_cost(heat) }
+
+  sum_same(final.judged, heat => heat.counted(), heat => heat.cost)
+  counts_its_cost(final.next)
+}
 
 // The work that's left in the present heat.
 pub fn Final.batches(self) -> List<Batch> {
+  // Until the final is over, there's always some.
+  claim result.is_empty() == @is_over()
+  claim if not @is_over() { result == @next.batches() }
+
   if @is_over() { [] } else { @next.batches() }
+}
+
+pub spec fn Final.has_unfinished_batch_for(self, report: Tally) -> Bool {
+  not @is_over() and any at, start in @next.starts {
+    start.variant == report.variant
+      and start.games < report.games
+      and @next.saved[at].games < @next.games
+  }
 }
 
 // Whether this tally is from one of those batches, and not from an earlier heat or the ladder.
 pub fn Final.is_playing_batch_of(self, report: Tally) -> Bool {
+  claim result == @has_unfinished_batch_for(report)
+
   if @is_over() { return false }
   at = @next.starts.find_where(start => start.variant == report.variant) else return false
   @next.starts[at].games < report.games and @next.saved[at].games < @next.games
@@ -91,7 +163,11 @@ pub spec fn Final.has_saved(self, report: Tally) -> Bool {
 pub fn Final.record(edit self, report: Tally) -> Outcome {
   claim (result is not :stale) == (old self).needs(report)
   claim if result is :stale { self == old self } else { @has_saved(report) }
+  claim if result is :finished(_, _) { not @has_unfinished_batch_for(report) }
   claim @budget == old @budget and @entrants == old @entrants
+
+  // Each tally that's needed counts more games, so the budget only has room for so many.
+  claim result is :stale or @counted() > (old self).counted()
 
   if @is_over() or not @next.record(report) { return :stale }
   if report.games < @next.games { return :saved }
@@ -109,13 +185,82 @@ pub fn Final.record(edit self, report: Tally) -> Outcome {
 // A finalist's tally after the last heat that it played, which is 0 if there was none.
 pub data Placing { heat: Size, tally: Tally }
 
+spec fn is_above(a: Tally, b: Tally) -> Bool {
+  if a.games == b.games { stage.ranks_above(a, b) } else { a.games > b.games }
+}
+
+spec fn Final.is_still_in(self, placing: Placing) -> Bool {
+  placing.heat == @judged.size and @next.starts.has(placing.tally)
+}
+
+spec fn Final.was_beaten(self, placing: Placing) -> Bool {
+  1 <= placing.heat <= @judged.size
+    and @judged[placing.heat - 1].saved.has(placing.tally)
+    and is_beaten(placing.tally, @judged[placing.heat - 1].saved)
+}
+
+spec fn lists_the_beaten(placings: [Placing], heats: [Heat]) -> Bool {
+  every at, heat in heats, tally in heat.saved {
+    if is_beaten(tally, heat.saved) {
+      any each in placings { each.heat == at + 1 and each.tally == tally }
+    }
+  }
+}
+
 // Every finalist as of the last judged heat, by more games, then smaller gap, then lower number.
 pub fn Final.standings(self) -> List<Placing> {
+  claim every j in 0..result.size, i in 0..j { not is_above(result[j].tally, result[i].tally) }
+
+  // It lists those that are still in and those that were beaten, and no others.
+  claim every tally in @next.starts { result.has(Placing { heat: @judged.size, tally }) }
+  claim lists_the_beaten(result, @judged)
+  claim every each in result { @is_still_in(each) or @was_beaten(each) }
+
   var placings = @next.starts.map(tally => Placing { heat: @judged.size, tally })
   for at, heat in @judged {
-    for tally in heat.losers() { placings.push(Placing { heat: at + 1, tally }) }
+    invariant every tally in @next.starts { placings.has(Placing { heat: @judged.size, tally }) }
+    invariant lists_the_beaten(placings, @judged[..at])
+    invariant every each in placings { @is_still_in(each) or @was_beaten(each) }
+
+    placings.append(heat.losers().map(tally => Placing { heat: at + 1, tally }))
   }
 
   placings.sort_by(each => (-each.tally.games, each.tally.gap(), each.tally.variant))
   placings
+}
+
+// Which tallies arrived, when and how often makes no difference to how a final ends.
+pub proof fn ends_the_same_way(a: Final, b: Final) {
+  require a.entrants == b.entrants and a.budget == b.budget and a.is_over() and b.is_over()
+  claim a == b
+
+  shared = min(a.judged.size, b.judged.size)
+  judges_the_same_heats(a, b, shared)
+  goes_no_further(a, b)
+  goes_no_further(b, a)
+}
+
+proof fn judges_the_same_heats(a: Final, b: Final, count: Size) {
+  require a.entrants == b.entrants and count <= a.judged.size and count <= b.judged.size
+  claim a.judged[..count] == b.judged[..count]
+
+  if count > 0 {
+    judges_the_same_heats(a, b, count - 1)
+    finishes_the_same_way(a.judged[count - 1], b.judged[count - 1])
+  }
+}
+
+proof fn goes_no_further(ended: Final, other: Final) {
+  require ended.entrants == other.entrants and ended.budget == other.budget and ended.is_over()
+  claim other.judged.size <= ended.judged.size
+
+  count = ended.judged.size
+  if other.judged.size > count {
+    judges_the_same_heats(ended, other, count)
+    prove other.judged[count].starts == ended.next.starts
+    prove other.judged[count].cost == ended.next.cost
+    prove every heat in other.judged { heat.cost >= 0 } by { counts_its_cost(heat) }
+    prove other.judged[..count].sum(heat => heat.cost) + other.judged[count].cost
+      <= other.judged.sum(heat => heat.cost)
+  }
 }

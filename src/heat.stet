@@ -14,9 +14,18 @@ pub type Heat {
 
 // There's somebody, nobody is there twice, and each has games left to play.
 pub spec fn is_field(starts: [Tally], games: Int) -> Bool {
-  starts.size > 0
-    and (every entry in starts { entry.games < games })
-    and every j in 0..starts.size, i in 0..j { starts[i].variant != starts[j].variant }
+  starts.size > 0 and has_no_repeats(starts) and every entry in starts { entry.games < games }
+}
+
+pub spec fn has_no_repeats(tallies: [Tally]) -> Bool {
+  every j in 0..tallies.size, i in 0..j { tallies[i].variant != tallies[j].variant }
+}
+
+proof fn filter_adds_no_repeats(tallies: [Tally], keeps: fn(Tally) -> Bool) {
+  require has_no_repeats(tallies)
+  claim has_no_repeats(tallies.filter(keeps))
+
+  if tallies.size > 0 { filter_adds_no_repeats(tallies[..tallies.size - 1], keeps) }
 }
 
 pub spec fn games_in(tallies: [Tally]) -> Int { tallies.sum(entry => Int(entry.games)) }
@@ -37,8 +46,23 @@ pub fn Heat.is_finished(self) -> Bool {
   @saved.all(entry => entry.games == @games)
 }
 
+pub proof fn counts_its_cost(heat: Heat) {
+  claim 0 <= heat.counted() <= heat.cost
+  claim if heat.is_finished() { heat.counted() == heat.cost }
+}
+
+pub proof fn finishes_the_same_way(a: Heat, b: Heat) {
+  require a.starts == b.starts and a.games == b.games and a.is_finished() and b.is_finished()
+  claim a == b
+}
+
 // The work that's left.
 pub fn Heat.batches(self) -> List<Batch> {
+  claim every batch in result { @saved.has(batch.tally) and batch.goal == @games }
+  claim every entry in @saved {
+    entry.games == @games or any batch in result { batch.tally == entry }
+  }
+
   @saved.filter(entry => entry.games < @games).map(tally => Batch { tally, goal: @games })
 }
 
@@ -91,7 +115,7 @@ fn Heat.cutoff(self) -> Int {
 
 pub fn Heat.survivors(self) -> List<Tally> {
   require @is_finished()
-  claim result == unbeaten(@saved)
+  claim result == unbeaten(@saved) and has_no_repeats(result)
 
   // A heat never puts everyone out, or anyone who did as well as one that stays in.
   claim result.size > 0
@@ -100,6 +124,7 @@ pub fn Heat.survivors(self) -> List<Tally> {
   }
 
   cutoff = @cutoff()
+  proof filter_adds_no_repeats(@saved, entry => entry.gap() <= cutoff)
   @saved.filter(entry => entry.gap() <= cutoff)
 }
 
