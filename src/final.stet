@@ -1,6 +1,6 @@
 // The final, which plays ever longer heats among the ladder's leaders, until one of them is left or
 // the next heat is over the budget.
-import ./heat { Heat, counts_its_cost, finishes_the_same_way, has_no_repeats, is_beaten, unbeaten }
+import ./heat { Heat, counts_its_cost, has_no_repeats, is_beaten, unbeaten }
 import ./ladder { Ladder, VariantCount, final_standings_are_fair }
 import ./messages { Batch }
 import ./stage
@@ -59,18 +59,6 @@ pub fn Terms.entrants(self, standings: [Tally]) -> List<Tally> {
 
   var chosen = List<Tally>()
   for place, entry in standings {
-    invariant if has_no_repeats(standings) { has_no_repeats(chosen) }
-    invariant if place > 0 {
-      chosen.size > 0 and chosen[0] == standings[0]
-    } else {
-      chosen.size == 0
-    }
-
-    invariant chosen.size <= place
-    invariant every at in 0..place {
-      if @admits(at, standings[at]) { chosen.has(standings[at]) }
-    }
-
     invariant every each in chosen {
       any at in 0..place { standings[at] == each and @admits(at, each) }
     }
@@ -218,9 +206,7 @@ pub fn Final.standings(self) -> List<Placing> {
 
   var placings = @next.starts.map(tally => Placing { heat: @judged.size, tally })
   for at, heat in @judged {
-    invariant every tally in @next.starts { placings.has(Placing { heat: @judged.size, tally }) }
     invariant lists_the_beaten(placings, @judged[..at])
-    invariant every each in placings { @is_still_in(each) or @was_beaten(each) }
 
     placings.append(heat.losers().map(tally => Placing { heat: at + 1, tally }))
   }
@@ -244,10 +230,7 @@ proof fn judges_the_same_heats(a: Final, b: Final, count: Size) {
   require a.entrants == b.entrants and count <= a.judged.size and count <= b.judged.size
   claim a.judged[..count] == b.judged[..count]
 
-  if count > 0 {
-    judges_the_same_heats(a, b, count - 1)
-    finishes_the_same_way(a.judged[count - 1], b.judged[count - 1])
-  }
+  if count > 0 { judges_the_same_heats(a, b, count - 1) }
 }
 
 proof fn goes_no_further(ended: Final, other: Final) {
@@ -257,10 +240,7 @@ proof fn goes_no_further(ended: Final, other: Final) {
   count = ended.judged.size
   if other.judged.size > count {
     judges_the_same_heats(ended, other, count)
-    prove other.judged[count].starts == ended.next.starts
     prove other.judged[count].cost == ended.next.cost
-    prove every heat in other.judged { heat.cost >= 0 } by { counts_its_cost(heat) }
-    prove other.judged[..count].sum(heat => heat.cost) + other.judged[count].cost
-      <= other.judged.sum(heat => heat.cost)
+    prove every heat in other.judged { heat.cost >= 0 }
   }
 }

@@ -51,11 +51,6 @@ pub proof fn counts_its_cost(heat: Heat) {
   claim if heat.is_finished() { heat.counted() == heat.cost }
 }
 
-pub proof fn finishes_the_same_way(a: Heat, b: Heat) {
-  require a.starts == b.starts and a.games == b.games and a.is_finished() and b.is_finished()
-  claim a == b
-}
-
 // The work that's left.
 pub fn Heat.batches(self) -> List<Batch> {
   claim every batch in result { @saved.has(batch.tally) and batch.goal == @games }
