@@ -1,6 +1,7 @@
 #!/bin/sh
 # Checks that the ladder is worth having: for under a fiftieth of the games, its leader is one of the
-# five that do best when every variant gets 50,000 games on other dice.
+# five that do best when every variant gets 50,000 games on other dice. A final with the best of
+# those in it has that one as its winner.
 set -eu
 
 # Prints the numbers of the leading variants in a report.
@@ -16,4 +17,8 @@ for seed in 1 2 3 4 5 6 7 8 9 10; do
 
   played=$(sed -n 's/^Games: .* counted, \(.*\) played$/\1/p' report | tr -d ,)
   [ "$played" -lt $((324 * 50000 / 50)) ] || { echo "seed $seed played $played games"; exit 1; }
+
+  best=$(head -n 1 fairest)
+  verdict=$("$PROGRAM" --seed "$seed" --final 10 --invite "${best#?}" --verdict | tail -n 1)
+  [ "$verdict" = "Winner: $best" ] || { echo "seed $seed's final ended with: $verdict"; exit 1; }
 done

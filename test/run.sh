@@ -26,6 +26,16 @@ expect_variants largest 1024
 "$PROGRAM" --variants 100 --stages 3 --crashes 75 --lost 75 --late 75 --repeated 75 > worst
 expect_variants worst 100
 
+# The final that README.md shows, and then the most finalists and machines, on the largest budget.
+"$PROGRAM" --final 3 --verdict > verdict
+expect_line verdict '^#10 +1 ahead +2 ahead +5 +35\.0 +32\.9 +32\.0 +2\.99 +387,200$'
+expect_line verdict '^Winner: #10$'
+"$PROGRAM" --variants 1024 --machines 1024 --final 1024 --final-games 100000000 > final
+expect_line final '^ +1 +24,200 +1,024 +1\.93 +[0-9,]+$'
+expect_line final '^Winner: #10$'
+sed -n '/^Final:/,/^$/p' final | grep -oE '#[0-9]+' | tr -d '#' | sort -n > listed
+seq 0 1023 | diff - listed
+
 "$PROGRAM" --help > help
 expect_line help usage
 
