@@ -9,6 +9,7 @@ over a simulated network that loses, repeats and delays messages.
     tmp/main                                            # 324 variants, 5 stages, 8 machines
     tmp/main --variants 1024 --crashes 10 --late 30     # a bigger search, on a worse day
     tmp/main --variants 9 --stages 2 --trace            # every round, crash, move and promotion
+    tmp/main --final 10 --invite 0                      # then settle the leaders, and #0, in a final
     tmp/main --help
 
 It prints the ladder, each promotion with the rank that earned it, the leaders, and the games spent on
@@ -25,6 +26,38 @@ The default run takes well under a second, and 100 million games take 13 to 20 s
 machines. Idle machines cost time too, since they keep asking for work. With 1,024 variants and
 machines, and every fault at its highest, the default batches take three or four minutes.
 
+## The final
+The ladder's leader may only have been lucky. `--final N` plays on among the first N of the standings,
+and `--invite V` adds any other variant. Heat 1 takes them all to twice the leader's games, and each
+later heat doubles that. A finalist is out when its gap exceeds the smallest by more than the margin,
+which is 300/√n percentage points at n games. The report gains a FINAL section, and `--verdict` prints
+just that:
+
+    $ tmp/main --final 3 --verdict
+    FINAL
+    heat  games so far  finalists  margin  out
+       1        24,200          3    1.93    0
+       2        48,400          3    1.36    0
+       3        96,800          3    0.96    1
+       4       193,600          2    0.68    0
+       5       387,200          2    0.48    1
+    variant  2nd seat  3rd seat  heat    wins by seat, %   gap  counted
+    #10      1 ahead   2 ahead      5   35.0  32.9  32.0  2.99  387,200
+    #19      1 ahead   3 ahead      5   33.3  31.5  35.2  3.74  387,200
+    #11      1 ahead   1 reroll     3   35.5  33.2  31.3  4.18   96,800
+    Winner: #10
+
+A winner is very likely, not certainly, the fairest of the finalists alone. It says nothing about a
+variant that the ladder dropped and nobody invited.
+
+`--final-games` limits the games that the final counts beyond the ladder's, and is 5,000,000 by default.
+If the next heat doesn't fit, the section ends with `Undecided:`, those still in and what that heat
+needs, and the exit code is still 0. Under GAMES SPENT, `#10:375,100+5,450` means that the final
+counted 375,100 games of #10, and wasted 5,450. The leaders' table leaves the final's games out, and
+TOTALS includes them.
+
+That final takes under a second, or about a minute with every fault at its highest.
+
 ## The game
 Three players race over 30 squares with one die. Mud on squares 9, 16 and 23 halves the next roll,
 rounding up, and landing on a rival hops one square further. A variant gives each of the second and
@@ -32,16 +65,17 @@ third seats a head start of up to 7 squares, and up to 3 rerolls, which are spen
 
 ## The code
 In src/, `coordinator` and `machine` are the rules of the two kinds of node, and `messages` is what they
-say. `tally`, `stage` and `ladder` keep the counts and decide the promotions. `office`, `network` and
-`timeline` are the simulation. NOTES.md has the decisions that the brief left open.
+say. `tally`, `stage` and `ladder` keep the counts and decide the promotions, and `heat` and `final`
+decide who is out. `office`, `network` and `timeline` are the simulation. NOTES.md has the decisions
+that the brief left open.
 
 ## What's proved
 These hold whatever tallies reach the ladder, however late and however often. One that has another
 seed, or a variant that the playtest doesn't have, is ignored.
 - A promoted variant was in the top fraction of those then finished at its stage, and one that's in
   the top fraction of any stage but the last is promoted at once.
-- No variant is promoted twice from a stage, or has games counted beyond the stage that it was
-  promoted to.
+- No variant is promoted twice from a stage, or has games counted on the ladder beyond the stage
+  that it was promoted to.
 - The ladder has the plan's variants, stages, batch lengths and fraction, from start to end.
 - All the variants ranked at a stage have the same number of games.
 - A tally of N games counts each of its variant's first N games exactly once, for the seat that won it.
@@ -49,12 +83,26 @@ seed, or a variant that the playtest doesn't have, is ignored.
   are the first of its saved ones.
 - A saved tally never shrinks, and no variant is dropped or demoted. If a playtest ends, every variant
   has been ranked at each stage that it reached.
-- The final standings list every variant once, with all of its saved games. A later stage comes first,
+- The ladder's standings list every variant once, with all of its saved games. A later stage comes first,
   then the smaller gap, and then the lower number, so gaps from different stages are never compared.
+
+These hold whatever tallies reach the final.
+- It starts just when the ladder ends, if it was asked for, and changes nothing on the ladder. The
+  leaders and the invited enter, once each, with their ladder tallies, and nobody else does.
+- Heat 1 has twice the leader's games, and each later one doubles that. A heat is judged just when all
+  of its finalists have finished it. Their tallies count each game once, as above.
+- A finalist is out just if a rival's gap is smaller by more than 3√n on the same n games. One with the
+  smallest gap is never out. There's a winner just when one is left.
+- It never counts more games than its budget. It's over just when one is left or the next heat doesn't
+  fit. Until then it always has a batch to play, and each tally that it saves uses up some budget.
+- Two finals with the same ladder tallies and budget end with the same heats, tallies and winner.
+- Its standings list those still in and those beaten, and no others, by more games, then smaller gap,
+  then lower number.
 
 These hold for each message, in whatever order they come.
 - The coordinator saves a tally that takes its variant's batch further, whoever holds that batch by then.
-- A batch that it hands out resumes the saved tally, and ends with the variant's present stage.
+- A batch that it hands out resumes the saved tally, and ends with the variant's present stage. In
+  the final, it's for a finalist that's still in, and ends with a heat that fits the budget.
 - A machine that asks is given work, unless every unfinished batch is under another's unexpired lease.
 - A machine that reports progress is told to stop, unless its batch is unfinished and leased to it.
 - An order is marked for the request or the batch that it answers, and a machine ignores one that isn't
@@ -68,9 +116,10 @@ time. The compiler also checks that the simulation and the report can't read the
 random numbers.
 
 ## What's only tested
-- That the playtest ends, which batch a machine is given, and when a lease expires or a batch moves.
-  Whole runs with generated faults are audited from their events, and their tallies are compared with
-  games played afresh.
+- That enough messages get through for the ladder and the final to end, which batch a machine is given,
+  and when a lease expires or a batch moves. Whole runs with generated faults are audited from their
+  events, and their tallies are compared with games played afresh. Their finals are compared with a
+  plain version, and their ladders with the same run without a final.
 - That a machine stops when it's told to, and that in whole runs no late message stops one whose batch
   has been its own all along.
 - That new variants start in a shuffled order, that every fourth machine is slow and nobody waits for
@@ -78,7 +127,9 @@ random numbers.
 - The game's rules, against a plain version, and the catalog's numbering, for all 1,024 variants.
 - The printed report, which is read back and compared with the playtest. That includes the bonuses
   that the leaders' table gives for each of the 1,024 variants.
-- The options, the exit codes, the trace, the count of games played, and that the same options give the
-  same report.
+- The options, the exit codes, the trace, the count of games played and its split between the ladder
+  and the final, and that the same options give the same report.
 - That the leader is a good one. It's a statistical search, and can miss the very fairest. On ten
   seeds, it's among the best five of an exhaustive playtest that takes over fifty times the games.
+- That a final's winner is the fairest finalist. On those ten seeds, with that playtest's leader
+  invited, it's the winner.
