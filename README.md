@@ -95,7 +95,8 @@ These hold whatever tallies reach the final.
   smallest gap is never out. There's a winner just when one is left.
 - It never counts more games than its budget. It's over just when one is left or the next heat doesn't
   fit. Until then it always has a batch to play, and each tally that it saves uses up some budget.
-- Two finals with the same ladder tallies and budget end with the same heats, tallies and winner.
+- Two finals that start from the same list of ladder tallies, and the same budget, end with the same
+  heats, tallies and winner.
 - Its standings list those still in and those beaten, and no others, by more games, then smaller gap,
   then lower number.
 
@@ -116,10 +117,10 @@ time. The compiler also checks that the simulation and the report can't read the
 random numbers.
 
 ## What's only tested
-- That enough messages get through for the ladder and the final to end, which batch a machine is given,
-  and when a lease expires or a batch moves. Whole runs with generated faults are audited from their
-  events, and their tallies are compared with games played afresh. Their finals are compared with a
-  plain version, and their ladders with the same run without a final.
+- That the ladder and the final end, which batch a machine is given, and when a lease expires or a batch
+  moves. Whole runs with generated faults are audited from their events, and their tallies are compared
+  with games played afresh. Their finals are compared with a plain version, and their ladders with the
+  same run without a final.
 - That a machine stops when it's told to, and that in whole runs no late message stops one whose batch
   has been its own all along.
 - That new variants start in a shuffled order, that every fourth machine is slow and nobody waits for
