@@ -1,7 +1,11 @@
 # Notes
 
 ## Open questions
-None.
+- Which games should BASELINE show when one of its two variants has played more than the other? The
+  ticket doesn't say, and its cases all have equal games. Subtracting their latest gaps would break
+  rule 3, so both rows go back to the last stage or heat that both finished. In the default run, #10
+  is then shown on the 400 games that #0 got, and not on its own 12,100. `--invite` gets a longer
+  comparison.
 
 ## Rules that must always hold
 1. A variant is promoted only if it ranks in the top fraction of those then finished at its stage.
@@ -16,6 +20,8 @@ None.
 9. The final ends, and never counts more games than its budget.
 10. Given the seed, the budget and the finalists' ladder tallies, no crash, message or number of
     machines changes the FINAL section.
+11. The gain over a baseline is the difference between the two gaps above it, apart from rounding.
+12. Apart from its own section, `--baseline` changes nothing in the report or the trace.
 
 ## Other rules
 - The coordinator, which keeps the saved tallies, stays up. Only the machines crash.
@@ -63,3 +69,12 @@ None.
 - `--verdict` replaces only the report, so `--trace` still prints before it.
 - Inviting a variant that the playtest doesn't have, or giving `--invite`, `--final-games` or
   `--verdict` without `--final`, exits with 2 before any output, and names that option.
+
+### The baseline
+- The best variant is the first in the final's table, decided or not, or with no final the first of
+  the leaders. A baseline that's also the best fills both rows.
+- Both rows are from the last stage or heat that both variants finished, even if it was the best
+  variant that stopped sooner on the ladder. No games are played for them.
+- The gain is worked out before the gaps are rounded. One that's only just below zero is `-0.00`.
+- The section comes just before TOTALS, or with `--verdict` after FINAL and a blank line.
+- A baseline that the playtest doesn't have exits with 2 before any output, and names `--baseline`.
