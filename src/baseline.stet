@@ -1,0 +1,50 @@
+// Compares the best variant with a baseline, on results that the playtest already has.
+import ./final { Final }
+import ./ladder { Ladder }
+import ./tally { Tally }
+import ./variants { Variant }
+
+pub type Comparison { pub readonly best: Tally, pub readonly baseline: Tally }
+  claim @best.games == @baseline.games
+
+// One of the two may have stopped sooner. Gaps only compare over equal numbers of games, so this
+// goes back to the last stage or heat that both finished.
+pub fn compare(ladder: Ladder, final: Final?, baseline: Variant) -> Comparison {
+  require ladder.is_complete() and baseline < ladder.plan.variants
+
+  baseline_results = results_of(ladder, final, baseline)
+  shared = results_of(ladder, final, best_variant(ladder, final)).filter_map(best => {
+    Comparison {
+      best,
+      baseline: try baseline_results.first_where(each => each.games == best.games),
+    }
+  })
+
+  shared.max_by(each => each.best.games) else panic("every variant finishes the first stage")
+}
+
+fn best_variant(ladder: Ladder, final: Final?) -> Variant {
+  if final is some(held) {
+    held.standings()[0].tally.variant
+  } else {
+    ladder.standings()[0].variant
+  }
+}
+
+// The variant's tally at the end of each stage that it finished, and of each heat that judged it.
+fn results_of(ladder: Ladder, final: Final?, variant: Variant) -> List<Tally> {
+  var results = ladder.stages.filter_map(rung => tally_of(variant, rung.finished))
+  if final is some(held) {
+    results.append(held.judged.filter_map(heat => tally_of(variant, heat.saved)))
+  }
+
+  results
+}
+
+fn tally_of(variant: Variant, field: [Tally]) -> Tally? {
+  field.first_where(entry => entry.variant == variant)
+}
+
+// How much smaller the best variant's gap is, in games. It's below zero if the baseline's is
+// smaller.
+pub fn Comparison.gain(self) -> Int { @baseline.gap() - @best.gap() }
