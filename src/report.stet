@@ -1,5 +1,6 @@
 // Writes up a playtest. Stages are numbered from 1 here, and from 0 everywhere else.
 import unicode
+import ./baseline { Comparison }
 import ./final { Final }
 import ./ladder { Ladder }
 import ./network { Traffic }
@@ -11,7 +12,8 @@ import ./variants
 
 const line_width = 96
 
-pub fn write(playtest: Playtest, leader_count: Size) -> Text uses nothing {
+pub fn write(playtest: Playtest, leader_count: Size, comparison: Comparison? = none) -> Text
+    uses nothing {
   var sections: List<Text> = [
     ladder_table(playtest.ladder),
     promotions(playtest.ladder),
@@ -20,6 +22,7 @@ pub fn write(playtest: Playtest, leader_count: Size) -> Text uses nothing {
   ]
 
   if playtest.final is some(final) { sections.push(verdict(final)) }
+  if comparison is some(pair) { sections.push(baseline_section(pair)) }
   sections.push(totals(playtest))
   sections.join("\n")
 }
@@ -84,7 +87,7 @@ fn shares(entry: Tally) -> Text {
   Seat.all.map(seat => percent(entry.wins(seat), entry).pad_start(5)).join(" ")
 }
 
-fn percent(games: Size, of: Tally, places: Int = 1) -> Text {
+fn percent(games: Int, of: Tally, places: Int = 1) -> Text {
   (100.0 * F64(games) / F64(of.games)).to_fixed(places)
 }
 
@@ -140,20 +143,25 @@ fn finalists_table(final: Final) -> Text {
   ]
 
   for placing in final.standings() {
-    entry = placing.tally
-    setup = variants.setup(entry.variant)
-    rows.push([
-      "#{entry.variant}",
-      bonus_text(setup.second),
-      bonus_text(setup.third),
-      "{placing.heat}",
-      shares(entry),
-      percent(entry.gap(), entry, 2),
-      entry.games.with_commas(),
-    ])
+    var row = result_row(placing.tally)
+    row.insert(3, "{placing.heat}")
+    rows.push(row)
   }
 
   unicode.format_table(rows, [:left, :left, :left, :right, :right, :right, :right])
+}
+
+// The cells that the finalists' table and the baseline's have in common.
+fn result_row(entry: Tally) -> List<Text> {
+  setup = variants.setup(entry.variant)
+  [
+    "#{entry.variant}",
+    bonus_text(setup.second),
+    bonus_text(setup.third),
+    shares(entry),
+    percent(entry.gap(), entry, 2),
+    entry.games.with_commas(),
+  ]
 }
 
 fn outcome(final: Final) -> Text {
@@ -162,6 +170,18 @@ fn outcome(final: Final) -> Text {
   "Undecided: {still_in.map(placing => "#{placing.tally.variant}").join(" ")}\n"
     + "The next heat needs {final.next.cost.with_commas()} games, "
     + "and the budget has {final.games_left.with_commas()} left.\n"
+}
+
+pub fn baseline_section(comparison: Comparison) -> Text uses nothing {
+  rows: List<List<Text>> = [
+    ["variant", "2nd seat", "3rd seat", "wins by seat, %", "gap", "counted"],
+    result_row(comparison.best),
+    result_row(comparison.baseline),
+  ]
+
+  "BASELINE\n"
+    + unicode.format_table(rows, [:left, :left, :left, :right, :right, :right])
+    + "Gain: {percent(comparison.gain(), comparison.best, 2)} points\n"
 }
 
 fn totals(playtest: Playtest) -> Text {

@@ -310,6 +310,49 @@ test "a final reads back as the plain version's" (
   expect section(text, "TOTALS")[0].starts_with("Games: {counted.with_commas()} counted")
 }
 
+// Reads a number that has two decimals.
+fn hundredths(text: Str) -> Int { read_number(text.replace(".", "")) }
+
+test "a baseline reads back on equal games, with a gain that's the difference of its gaps" (
+  seed: u32,
+  count: Few,
+  stages: Steps,
+  asked: (Few, Modest)?,
+) {
+  terms = asked.map(((leaders, budget)) => Terms { leaders, invited: [count - 1], budget })
+  playtest = stormy_playtest(plan_of(seed, count, stages), terms)
+  plain = write(playtest, 1)
+  top_row = if playtest.final is some(final) {
+    section(plain, "FINAL")[final.judged.size + 2]
+  } else {
+    section(plain, "LEADERS")[1]
+  }
+
+  for variant in 0..count {
+    comparison = baseline.compare(playtest.ladder, playtest.final, variant)
+    text = write(playtest, 1, comparison)
+    expect text == plain.replace("\nTOTALS\n", "\n{baseline_section(comparison)}\nTOTALS\n")
+
+    [_, best, other, last] = section(text, "BASELINE") else panic("it has two rows and a gain")
+    expect cells(best)[..3] == cells(top_row)[..3] and cells(other)[0] == "#{variant}"
+    [best_gap, games] = best.words().list().last_items(2) else panic("a row is whole")
+    [other_gap, other_games] = other.words().list().last_items(2) else panic("a row is whole")
+    ["Gain:", gain, "points"] = last.words().list() else panic("it's the gain")
+    expect games == other_games
+    expect (hundredths(gain) - (hundredths(other_gap) - hundredths(best_gap))).abs() <= 1
+
+    exact = comparison.baseline.gap() - comparison.best.gap()
+    expect 2 * (hundredths(gain) * read_number(games) - 10_000 * exact).abs() <= read_number(games)
+    expect gain.starts_with("-") == (exact < 0)
+  }
+}
+
+test "a loss that rounds to nothing keeps its minus sign" {
+  var entry = Tally(1, 10)
+  entry.play_until(24_200)
+  expect percent(-1, entry, 2) == "-0.00" and percent(0, entry, 2) == "0.00"
+}
+
 test "a promotion's trace line gives its stage and rank" {
   event = Event.decided(:promoted(2, Promotion { variant: 7, rank: 5, among: 19 }))
   expect trace_line(Entry { time: 61m, machine: 0, event })
