@@ -1,6 +1,7 @@
 // The command: it reads the options, runs one simulated playtest and prints the report.
 import cli
 import io
+import ./baseline
 import ./final { Budget, Terms }
 import ./ladder { BatchSize, Plan, StageCount, VariantCount }
 import ./network { NetworkFaults, Percent }
@@ -31,19 +32,23 @@ data Options {
   invite: List<Variant>,         // add variant V to the final, wherever it stopped
   final_games: Budget?,          // the most games that the final may count, 5000000 by default
   verdict: Bool,                 // print just the FINAL section, in place of the whole report
+  baseline: Variant?,            // show how much fairer the best variant is than V, on equal games
 }
   where final is not none or invite.is_empty(), "--invite needs --final",
     final is not none or final_games is none, "--final-games needs --final",
     final is not none or not verdict, "--verdict needs --final",
     invite.all(variant => variant < variants),
-    "--invite names a variant that the playtest doesn't have"
+    "--invite names a variant that the playtest doesn't have",
+    baseline is not some(variant) or variant < variants,
+    "--baseline names a variant that the playtest doesn't have"
 
 Options is cli.Cli {
   crashes as "--crashes PERCENT",
   lost as "--lost PERCENT",
   late as "--late PERCENT",
   repeated as "--repeated PERCENT",
-  invite as "--invite V"
+  invite as "--invite V",
+  baseline as "--baseline V"
 }
 
 fn Options.plan(self) -> Plan {
@@ -75,11 +80,14 @@ fn main() -> u8 {
       if options.trace { add(report.trace_line(entry)) }
     }, options.terms())
 
+    comparison =
+      options.baseline.map(variant => baseline.compare(playtest.ladder, playtest.final, variant))
     if options.trace { add("\n") }
     if options.verdict and playtest.final is some(final) {
       add(report.verdict(final))
+      if comparison is some(pair) { add("\n" + report.baseline_section(pair)) }
     } else {
-      add(report.write(playtest, options.leaders))
+      add(report.write(playtest, options.leaders, comparison))
     }
   }) catch e {
     return io.report(3, "playtest: the output is incomplete: {e}")
