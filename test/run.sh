@@ -20,6 +20,11 @@ expect_line default '^ +5 +8,100 +12,100 +[1-9][0-9]* +0$'
 # This is the row that README.md shows.
 expect_line default '^#10 +1 ahead +2 ahead +5 +35\.1 +33\.0 +31\.9 +3\.2 +12,100 +12,200$'
 
+# So is this baseline, which adds its section and nothing else.
+"$PROGRAM" --baseline 0 > baseline
+expect_line baseline '^Gain: 18\.25 points$'
+sed '/^BASELINE$/,/^$/d' baseline | diff default -
+
 # The most variants, stages and machines, and then the worst faults.
 "$PROGRAM" --variants 1024 --stages 11 --keep-one-in 2 --machines 1024 --first-batch 10 > largest
 expect_variants largest 1024
@@ -30,11 +35,16 @@ expect_variants worst 100
 "$PROGRAM" --final 3 --verdict > verdict
 expect_line verdict '^#10 +1 ahead +2 ahead +5 +35\.0 +32\.9 +32\.0 +2\.99 +387,200$'
 expect_line verdict '^Winner: #10$'
-"$PROGRAM" --variants 1024 --machines 1024 --final 1024 --final-games 100000000 > final
+"$PROGRAM" --variants 1024 --machines 1024 --final 1024 --final-games 100000000 --baseline 1023 > final
 expect_line final '^ +1 +24,200 +1,024 +1\.93 +[0-9,]+$'
 expect_line final '^Winner: #10$'
 sed -n '/^Final:/,/^$/p' final | grep -oE '#[0-9]+' | tr -d '#' | sort -n > listed
 seq 0 1023 | diff - listed
+
+# #1023 is out after heat 1, so the winner is compared with it on that heat's games.
+sed -n '/^BASELINE$/,/^$/p' final > baseline
+expect_line baseline '^#10 .* 2\.88 +24,200$'
+expect_line baseline '^#1023 .* 24,200$'
 
 "$PROGRAM" --help > help
 expect_line help usage
