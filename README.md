@@ -10,6 +10,7 @@ over a simulated network that loses, repeats and delays messages.
     tmp/main --variants 1024 --crashes 10 --late 30     # a bigger search, on a worse day
     tmp/main --variants 9 --stages 2 --trace            # every round, crash, move and promotion
     tmp/main --final 10 --invite 0                      # then settle the leaders, and #0, in a final
+    tmp/main --baseline 0                               # what the best variant gains over #0
     tmp/main --help
 
 It prints the ladder, each promotion with the rank that earned it, the leaders, and the games spent on
@@ -58,6 +59,25 @@ TOTALS includes them.
 
 That final takes under a second, or about a minute with every fault at its highest.
 
+## The baseline
+`--baseline V` shows how much fairer the best variant is than V, in a section just before TOTALS, or
+after the FINAL section with `--verdict`. The best is the first in the final's table, decided or not,
+or with no final the first of the leaders. `tmp/main --baseline 0` adds:
+
+    BASELINE
+    variant  2nd seat  3rd seat    wins by seat, %    gap  counted
+    #10      1 ahead   2 ahead    34.8  33.8  31.5   3.25      400
+    #0       nothing   nothing    47.3  27.0  25.8  21.50      400
+    Gain: 18.25 points
+
+The gain is V's gap less the best variant's, in percentage points, worked out before they're rounded.
+It has a minus sign if V did better.
+
+Variants are only compared on equal numbers of games, and the section plays none, so both rows are
+from the last stage or heat that both finished. #0 stopped at 400 games, and #10 is shown on its first
+400, though it went on to 12,100. A gain on so few games is rough. For a better one, invite V to a
+final: `--final 3 --invite 0 --baseline 0` compares the same two on 24,200 games, and the gain is 13.14.
+
 ## The game
 Three players race over 30 squares with one die. Mud on squares 9, 16 and 23 halves the next roll,
 rounding up, and landing on a rival hops one square further. A variant gives each of the second and
@@ -66,8 +86,8 @@ third seats a head start of up to 7 squares, and up to 3 rerolls, which are spen
 ## The code
 In src/, `coordinator` and `machine` are the rules of the two kinds of node, and `messages` is what they
 say. `tally`, `stage` and `ladder` keep the counts and decide the promotions, and `heat` and `final`
-decide who is out. `office`, `network` and `timeline` are the simulation. NOTES.md has the decisions
-that the brief left open.
+decide who is out. `baseline` picks the two results that the gain is from. `office`, `network` and
+`timeline` are the simulation. NOTES.md has the decisions that the brief left open.
 
 ## What's proved
 These hold whatever tallies reach the ladder, however late and however often. One that has another
@@ -100,6 +120,12 @@ These hold whatever tallies reach the final.
 - Its standings list those still in and those beaten, and no others, by more games, then smaller gap,
   then lower number.
 
+These hold for a comparison with a baseline.
+- It's between V and the first in the final's standings, or with no final the first in the ladder's.
+- Both tallies have the same number of games. Each is from a stage or a judged heat of the playtest,
+  and the two variants have no longer pair of such tallies on equal games.
+- The gain, in games, is V's gap less the best variant's.
+
 These hold for each message, in whatever order they come.
 - The coordinator saves a tally that takes its variant's batch further, whoever holds that batch by then.
 - A batch that it hands out resumes the saved tally, and ends with the variant's present stage. In
@@ -110,11 +136,11 @@ These hold for each message, in whatever order they come.
   marked for its present one. A free machine takes up the batch that answers its request.
 - A machine's round extends its batch's own tally, and never goes past the batch's end.
 
-The proofs start from the plan and stop at the standings, so they don't cover reading the options or
-printing. They take "the seat that won a game" from the game's code, which is only proved to end
-without a panic. The rest are about calls that return, and overflows and indexes are checked at run
-time. The compiler also checks that the simulation and the report can't read the real clock or real
-random numbers.
+The proofs start from the plan and stop at the standings and the comparison, so they don't cover
+reading the options or printing. They take "the seat that won a game" from the game's code, which is
+only proved to end without a panic. The rest are about calls that return, and overflows and indexes
+are checked at run time. The compiler also checks that the simulation and the report can't read the
+real clock or real random numbers.
 
 ## What's only tested
 - That the ladder and the final end, which batch a machine is given, and when a lease expires or a batch
@@ -130,6 +156,9 @@ random numbers.
   that the leaders' table gives for each of the 1,024 variants.
 - The options, the exit codes, the trace, the count of games played and its split between the ladder
   and the final, and that the same options give the same report.
+- That every baseline has a comparison, which is checked against a plain version. That the printed
+  gain is the difference of the printed gaps, apart from rounding, and that `--baseline` changes
+  nothing else in the report or the trace.
 - That the leader is a good one. It's a statistical search, and can miss the very fairest. On ten
   seeds, it's among the best five of an exhaustive playtest that takes over fifty times the games.
 - That a final's winner is the fairest finalist. On those ten seeds, with that playtest's leader
