@@ -90,57 +90,62 @@ decide who is out. `baseline` picks the two results that the gain is from. `offi
 `timeline` are the simulation. NOTES.md has the decisions that the brief left open.
 
 ## What's proved
-These hold whatever tallies reach the ladder, however late and however often. One that has another
-seed, or a variant that the playtest doesn't have, is ignored.
-- A promoted variant was in the top fraction of those then finished at its stage, and one that's in
-  the top fraction of any stage but the last is promoted at once.
-- No variant is promoted twice from a stage, or has games counted on the ladder beyond the stage
-  that it was promoted to.
-- The ladder has the plan's variants, stages, batch lengths and fraction, from start to end.
+A *tally* is a variant's count of wins for each seat. Machines report their tallies, and the coordinator
+saves them. These rules hold however late, however often and in whatever order the messages arrive.
+
+The ladder:
+- A promoted variant was in the top fraction of those then finished at its stage. One that's in the top
+  fraction is promoted at once, unless that stage is the last.
+- No variant is promoted twice from a stage. The ladder counts no games of a stage that a variant
+  wasn't promoted to.
+- The variants, stages, batch lengths and fraction are the ones that were asked for, from start to end.
 - All the variants ranked at a stage have the same number of games.
 - A tally of N games counts each of its variant's first N games exactly once, for the seat that won it.
-  Every saved or ranked tally has the playtest's seed, and the games that ranked a variant at a stage
-  are the first of its saved ones.
-- A saved tally never shrinks, and no variant is dropped or demoted. If a playtest ends, every variant
-  has been ranked at each stage that it reached.
-- The ladder's standings list every variant once, with all of its saved games. A later stage comes first,
-  then the smaller gap, and then the lower number, so gaps from different stages are never compared.
+  A variant is ranked on the same games that are saved for it.
+- A tally with another seed, or for a variant that the playtest doesn't have, is ignored.
+- A saved tally never shrinks, and no variant is lost or demoted.
+- When the ladder ends, every variant has been ranked at each stage that it reached. The standings
+  then list each one once, with all of its saved games: by later stage, then smaller gap, then lower
+  number. So gaps from different stages are never compared.
 
-These hold whatever tallies reach the final.
-- It starts just when the ladder ends, if it was asked for, and changes nothing on the ladder. The
-  leaders and the invited enter, once each, with their ladder tallies, and nobody else does.
-- Heat 1 has twice the leader's games, and each later one doubles that. A heat is judged just when all
-  of its finalists have finished it. Their tallies count each game once, as above.
-- A finalist is out just if a rival's gap is smaller by more than 3√n on the same n games. One with the
-  smallest gap is never out. There's a winner just when one is left.
-- It never counts more games than its budget. It's over just when one is left or the next heat doesn't
-  fit. Until then it always has a batch to play, and each tally that it saves uses up some budget.
-- Two finals that start from the same list of ladder tallies, and the same budget, end with the same
-  heats, tallies and winner.
-- Its standings list those still in and those beaten, and no others, by more games, then smaller gap,
-  then lower number.
+The final:
+- If it was asked for, it starts as soon as the ladder ends, and changes nothing on the ladder. Only
+  the leaders and the invited enter. Each enters once, with its ladder tally.
+- Heat 1 takes every finalist to twice the leader's games, and each later heat doubles that. A heat is
+  judged as soon as all of its finalists have finished it, and no sooner. No game is counted twice.
+- A finalist is out if, and only if, a rival's gap is smaller by more than the margin, on the same
+  number of games. So one with the smallest gap is never out. There's a winner only when one is left.
+- It never counts more games than its budget. Wasted games aren't counted, so it may play many more.
+- It's over when one is left or the next heat doesn't fit the budget. Until then it always has a batch
+  to play, and each tally that it saves uses up some budget.
+- The same finalists, with the same ladder tallies and budget, end with the same heats, tallies and
+  winner. Faults can still change the winner, by changing who gets through the ladder.
+- Its standings list every finalist and nobody else: by more games, then smaller gap, then lower number.
 
-These hold for a comparison with a baseline.
-- It's between V and the first in the final's standings, or with no final the first in the ladder's.
-- Both tallies have the same number of games. Each is from a stage or a judged heat of the playtest,
-  and the two variants have no longer pair of such tallies on equal games.
-- The gain, in games, is V's gap less the best variant's.
+The baseline:
+- V is compared with the first in the final's standings, or with no final the first in the ladder's.
+- Both are shown as they stood after the last stage or heat that both finished, so on equal games.
+- The gain is V's gap less the best variant's, on those games. It may be far from the true gain.
 
-These hold for each message, in whatever order they come.
-- The coordinator saves a tally that takes its variant's batch further, whoever holds that batch by then.
-- A batch that it hands out resumes the saved tally, and ends with the variant's present stage. In
-  the final, it's for a finalist that's still in, and ends with a heat that fits the budget.
-- A machine that asks is given work, unless every unfinished batch is under another's unexpired lease.
+The coordinator and the machines:
+- The coordinator saves a tally that takes its variant's batch further, whichever machine sent it.
+- A batch that it hands out resumes the saved tally, and ends where the variant's present stage does.
+  In the final, it's for a finalist that's still in, and ends where a heat that fits the budget does.
+- A machine that asks is given work, unless every unfinished batch is leased to another machine. A
+  *lease* reserves a batch for one machine, until it expires.
 - A machine that reports progress is told to stop, unless its batch is unfinished and leased to it.
-- An order is marked for the request or the batch that it answers, and a machine ignores one that isn't
-  marked for its present one. A free machine takes up the batch that answers its request.
-- A machine's round extends its batch's own tally, and never goes past the batch's end.
+- Each order carries the mark of the request or batch that it answers. A machine ignores an order
+  unless that's its present mark. A free machine takes up the batch that answers its request.
+- Each round that a machine plays adds to its batch's tally, and never goes past the batch's end.
 
-The proofs start from the plan and stop at the standings and the comparison, so they don't cover
-reading the options or printing. They take "the seat that won a game" from the game's code, which is
-only proved to end without a panic. The rest are about calls that return, and overflows and indexes
-are checked at run time. The compiler also checks that the simulation and the report can't read the
-real clock or real random numbers.
+Where the proofs stop:
+- They don't cover reading the options, or printing the report. That includes its percentages.
+- They take the winner of each game from the game's code, which is only proved to end without a panic.
+- They don't show that a run ends, or that it can't panic. An overflow or a bad index would stop it.
+- They assume that the coordinator never crashes. In the simulation, only the machines do.
+
+The compiler also checks that the simulation and the report can't read the real clock or real random
+numbers.
 
 ## What's only tested
 - That the ladder and the final end, which batch a machine is given, and when a lease expires or a batch
