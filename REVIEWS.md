@@ -38,3 +38,47 @@ Smaller things:
   as 4.13.
 - `--final 3 --machines 1024` with every fault at 75 was stopped after 280 seconds. The owner has already
   accepted that the largest office on the worst day may be slow.
+
+## 2027-01-09, at 14728a3: one bug, at the far end of the options
+
+### The bug
+**A very long playtest on the worst day panics, and prints no report.**
+
+    tmp/main --machines 1 --crashes 75 --lost 75 --late 75 --repeated 75 \
+      --variants 100 --stages 1 --first-batch 1000000
+
+- **The right answer** is a report of 100,000,000 counted games, and exit code 0. Every option is within
+  the limits in `--help`, and rule 6 in NOTES.md says that the playtest ends, whatever crashes or is
+  late. The owner accepted that the worst day may be slow, but not that it may fail. With the default
+  faults, the same playtest takes 11 seconds.
+- **What it did:** after 30 minutes it exited with 101, with nothing on standard output, and
+  `Panic at src/office.stet:139 "each machine always has a wake or a restart due"`.
+- The default ladder does the same after an hour, with that machine, those faults and
+  `--first-batch 50000`.
+- With `--variants 75`, the command above ends properly in 26 minutes, and reports a simulated time of
+  297,483,504 hours. Few users will go this far, and no smaller run failed.
+
+### What else was tried
+- 1,070 random runs of 101 to 1,024 variants, on up to 1,024 machines and 11 stages, with the lowest and
+  highest seeds among them. A separate script followed each trace's offers, moves, rounds, crashes and
+  promotions, and checked the report's promotions, games spent and totals against them. It also compared
+  each report with and without `--trace`. All agreed.
+- Some 40 timed runs at the options' limits, such as the longest batches on 11 stages, and 1,024
+  finalists on the largest budget.
+- The dice, on 1,000 seeds of all 1,024 variants. The first seat's wins vary as much as chance says, and
+  aren't correlated between neighboring seeds, variants or batches.
+- Finals of 20 and 1,024 finalists that start from 1 or 25 games each. Of 600, 580 named #10, 13 were
+  undecided, and 7 named #19 or #11, which are within a point of it.
+- A slow reader, a non-blocking pipe, a closed output, a limit on file size, an interrupt, another
+  locale, one core and 19 more odd command lines. A trace of 60 million games took 14 MB of memory.
+
+### For the owner to decide
+The last review's three questions are still open. README.md names these two, so they aren't counted as bugs.
+
+1. **A large office makes a close final slow, even on an ordinary day.**
+   `--variants 10 --final 2 --invite 3 --invite 4 --final-games 100000000` takes 3 seconds on 8 machines,
+   and 62 with `--machines 1024`, for the same winner. Is that covered by what you accepted for the worst day?
+2. **Between near-equals, `Winner:` is close to a coin toss.** #3 and #4 are about 0.1 point apart.
+   On seeds 0 to 199, `--variants 10 --stages 1 --first-batch 1 --final 10` with no faults was undecided 182
+   times, but named #3 8 times and #4 10 times. The wrong one costs almost nothing, though README.md
+   calls a winner "very likely" the fairest.
