@@ -46,6 +46,10 @@ sed -n '/^BASELINE$/,/^$/p' final > baseline
 expect_line baseline '^#10 .* 2\.88 +24,200$'
 expect_line baseline '^#1023 .* 24,200$'
 
+# The margin at 16,000,000 games is exactly 0.075.
+"$PROGRAM" --variants 5 --stages 1 --first-batch 1000000 --final 2 --final-games 30000000 > half
+expect_line half '^ +4 +16,000,000 +2 +0\.08 +0$'
+
 "$PROGRAM" --help > help
 expect_line help usage
 
