@@ -91,6 +91,9 @@ fn percent(games: Int, of: Tally, places: Int = 1) -> Text {
   (100.0 * F64(games) / F64(of.games)).to_fixed(places)
 }
 
+// The margin for two gaps on this many games each, which is 300/√n points.
+fn margin_text(games: Size) -> Text { (300.0 / F64(games).sqrt()).to_fixed(2) }
+
 fn games_spent(playtest: Playtest) -> Text {
   var text = "GAMES SPENT, fairest first. #7+25 took 25 more, which were lost or played twice.\n"
   for at, rung in reverse playtest.ladder.stages {
@@ -129,7 +132,7 @@ fn heats_table(final: Final) -> Text {
       "{at + 1}",
       heat.games.with_commas(),
       heat.starts.size.with_commas(),
-      (300.0 / F64(heat.games).sqrt()).to_fixed(2),
+      margin_text(heat.games),
       heat.losers().size.with_commas(),
     ])
   }

@@ -135,11 +135,28 @@ fn read_bonus(text: Str) -> Bonus {
   }
 }
 
-// A share is printed to one decimal place.
-fn is_share(text: Str, games: Int, of: Tally) -> Bool {
-  tenths = read_number(text.replace(".", ""))
-  2 * (tenths * of.games - 1000 * games).abs() <= of.games
+// Reads a number that has no sign and just this many decimals, in units of the last of them.
+fn read_units(text: Str, places: Int) -> Int {
+  (whole, some(decimals)) = text.cut('.') else panic("it has a point")
+  expect "{read_number(whole).abs()}" == whole and decimals.size == places
+  read_number("{whole}{decimals}")
 }
+
+// The text is the percentage's nearest neighbor, or the one further from zero if they're as near.
+fn is_percent(text: Str, games: Int, of: Int, places: Int) -> Bool {
+  units = read_units(text.trim_prefix("-"), places)
+  doubled = 200 * Int(10).pow(places) * games.abs()
+  text.starts_with("-") == (games < 0) and (2 * units - 1) * of <= doubled < (2 * units + 1) * of
+}
+
+// The same for 300/√n, with each side squared.
+fn is_margin(text: Str, games: Int) -> Bool {
+  units = read_units(text, 2)
+  max(2 * units - 1, 0).pow(2) * games <= 60_000 * 60_000 < (2 * units + 1).pow(2) * games
+}
+
+// A share is printed to one decimal place.
+fn is_share(text: Str, games: Int, of: Tally) -> Bool { is_percent(text, games, of.games, 1) }
 
 fn stormy_playtest(plan: Plan, terms: Terms? = none) -> Playtest {
   network = NetworkFaults { lost: 10, repeated: 10, late: 10 }
@@ -274,7 +291,7 @@ test "a final reads back as the plain version's" (
     out = expected.rows.count(row => row.1 == heat and not expected.still_in.has(row.0))
     printed = lines[heat].map(cell => read_number(cell.replace(".", "")))
     expect printed == [heat, games, took_part, printed[3], out]
-    expect (F64(printed[3]) - 30_000.0 / F64(games).sqrt()).abs() <= 0.5
+    expect is_margin(lines[heat][3], games)
   }
 
   var spent = List<Text>(), still_in: List<Text> = ["Undecided:"], counted = 0, needed = 0
@@ -282,7 +299,7 @@ test "a final reads back as the plain version's" (
     row = lines[heats + 2 + place]
     numbers = row.last_items(6).map(cell => read_number(cell.replace(".", "")))
     expect row[0] == "#{variant}" and numbers[0] == heat and numbers[5] == games
-    expect 2 * (numbers[4] * games - 10_000 * gap).abs() <= games
+    expect is_percent(row[row.size - 2], gap, games, 2)
 
     in_final = games - playtest.ladder.trials[variant].saved.games
     extra = playtest.costs.games_played_in_final[variant] - in_final
@@ -342,8 +359,7 @@ test "a baseline reads back on equal games, with a gain that's the difference of
     expect (hundredths(gain) - (hundredths(other_gap) - hundredths(best_gap))).abs() <= 1
 
     exact = comparison.baseline.gap() - comparison.best.gap()
-    expect 2 * (hundredths(gain) * read_number(games) - 10_000 * exact).abs() <= read_number(games)
-    expect gain.starts_with("-") == (exact < 0)
+    expect is_percent(gain, exact, read_number(games), 2)
   }
 }
 
@@ -351,6 +367,66 @@ test "a loss that rounds to nothing keeps its minus sign" {
   var entry = Tally(1, 10)
   entry.play_until(24_200)
   expect percent(-1, entry, 2) == "-0.00" and percent(0, entry, 2) == "0.00"
+}
+
+type Length = Int where 1 <= it <= 8000
+
+test "any percentage is its exact value, rounded" (length: Length) {
+  var entry = Tally(1, 10)
+  entry.play_until(length)
+  for games in -length..=length {
+    for places in 1..=2 {
+      expect is_percent(percent(games, entry, places), games, length, places)
+    }
+  }
+}
+
+test "any margin is its exact value, rounded" (games: Size) {
+  if games > 0 { expect is_margin(margin_text(games), games) }
+}
+
+// Only a square can have a margin that's an exact half, and beyond these every margin is 0.00.
+test "the margins at and around every square are rounded exactly" {
+  for root in 2..=60_001 {
+    for games in root * root - 1..=root * root + 1 { expect is_margin(margin_text(games), games) }
+  }
+}
+
+// Checks the shares and the gap in a finalist's row, or a baseline's.
+fn check_result_row(row: Str, entry: Tally) {
+  [a, b, c, gap, _] = row.words().list().last_items(5) else panic("a row is whole")
+  expect is_share(a, entry.wins(:first), entry) and is_share(b, entry.wins(:second), entry)
+  expect is_share(c, entry.wins(:third), entry)
+  expect is_percent(gap, entry.gap(), entry.games, 2)
+}
+
+// Every odd count is a half: to one decimal on the ladder's 2,000 games, and to two on the heat's
+// 4,000.
+test "a playtest that's full of exact halves rounds each of them away from zero" (seed: u32) {
+  var log = List<Entry>()
+  plan = Plan { seed, variants: 4, stages: 1, first_batch: 2000, keep_one_in: 2 }
+  terms = Terms { leaders: 4, budget: 8000 }
+  playtest = office.run(plan, Conditions { machines: 2 }, entry => log.push(entry), terms)
+  for entry in log {
+    line = trace_line(entry)
+    gap = line.cut_last(' ').1?.trim_suffix("%\n") else panic("a line has several words")
+    match entry.event {
+      :decided(:ranked(_, counted)) => expect is_percent(gap, counted.gap(), 2000, 1)
+      :decided(:finished_heat(_, counted)) => expect is_percent(gap, counted.gap(), 4000, 2)
+      else => {}
+    }
+  }
+
+  check_leaders(playtest, 4)
+  final = playtest.final else panic("a final was asked for")
+  for place, placing in final.standings() {
+    check_result_row(section(verdict(final), "FINAL")[3 + place], placing.tally)
+    comparison = baseline.compare(playtest.ladder, final, placing.tally.variant)
+    lines = section(baseline_section(comparison), "BASELINE")
+    check_result_row(lines[1], comparison.best)
+    check_result_row(lines[2], comparison.baseline)
+    expect is_percent(lines[3].words().list()[1], comparison.gain(), 4000, 2)
+  }
 }
 
 test "a promotion's trace line gives its stage and rank" {
