@@ -49,6 +49,8 @@
 - The ladder ends when every variant has finished its batch and no promotion is due.
 - A fault's chance is at most 75 percent, since runs near 100 would seem to hang. The other limits in
   `--help` come from the catalog's size, and from keeping game numbers within range.
+- Every share, gap, gain and margin, in the report and the trace, is its exact value rounded, with an
+  exact half going away from zero. So 17.45 is 17.5, and -0.575 is -0.58.
 - The largest office on the worst day may be slow to simulate.
 
 ### The final

@@ -159,6 +159,7 @@ numbers.
 - The game's rules, against a plain version, and the catalog's numbering, for all 1,024 variants.
 - The printed report, which is read back and compared with the playtest. That includes the bonuses
   that the leaders' table gives for each of the 1,024 variants.
+- That every share, gap, gain and margin is its exact value rounded, with a half going away from zero.
 - The options, the exit codes, the trace, the count of games played and its split between the ladder
   and the final, and that the same options give the same report.
 - That every baseline has a comparison, which is checked against a plain version. That the printed

@@ -87,12 +87,26 @@ fn shares(entry: Tally) -> Text {
   Seat.all.map(seat => percent(entry.wins(seat), entry).pad_start(5)).join(" ")
 }
 
+// Figures are rounded in whole numbers, since a float can fall on either side of an exact half. A
+// loss keeps its sign even if it rounds to nothing.
 fn percent(games: Int, of: Tally, places: Int = 1) -> Text {
-  (100.0 * F64(games) / F64(of.games)).to_fixed(places)
+  units = games.abs().mul_div(100 * Int(10).pow(places), of.games, :half_up)
+    else panic("a percentage is of some games, and at most all of them")
+  if games < 0 { "-" + decimal_text(units, places) } else { decimal_text(units, places) }
 }
 
 // The margin for two gaps on this many games each, which is 300/√n points.
-fn margin_text(games: Size) -> Text { (300.0 / F64(games).sqrt()).to_fixed(2) }
+fn margin_text(games: Size) -> Text {
+  // This is twice the margin in hundredths, rounded down, so it's odd from each half upward.
+  doubled = (60_000 * 60_000 / games).isqrt()
+  decimal_text((doubled + 1) / 2, 2)
+}
+
+// 593 with two places is 5.93.
+fn decimal_text(units: Size, places: Int) -> Text {
+  one = Int(10).pow(places)
+  "{units / one}.{(units % one).zero_pad(places)}"
+}
 
 fn games_spent(playtest: Playtest) -> Text {
   var text = "GAMES SPENT, fairest first. #7+25 took 25 more, which were lost or played twice.\n"
