@@ -330,6 +330,27 @@ test "a final reads back as the plain version's" (
 // Reads a number that has two decimals.
 fn hundredths(text: Str) -> Int { read_number(text.replace(".", "")) }
 
+// Checks all that follows the two rows of a BASELINE section.
+fn check_gain(lines: [Text], comparison: Comparison) {
+  if comparison.best.variant == comparison.baseline.variant {
+    expect lines == ["Gain: 0.00 points"]
+    return
+  }
+
+  games = Int(comparison.best.games)
+  exact = comparison.baseline.gap() - comparison.best.gap()
+  expect lines[0].split(' ').list() is ["Gain:", gain, "points,", "give", "or", "take", margin]
+    and is_percent(gain, exact, games, 2)
+    and is_margin(margin, games)
+
+  // In games, the margin is 3√n.
+  if exact * exact <= 9 * games {
+    expect lines[1..] == ["Too few games to tell which is fairer."]
+  } else {
+    expect lines.size == 1
+  }
+}
+
 test "a baseline reads back on equal games, with a gain that's the difference of its gaps" (
   seed: u32,
   count: Few,
@@ -350,16 +371,31 @@ test "a baseline reads back on equal games, with a gain that's the difference of
     text = write(playtest, 1, comparison)
     expect text == plain.replace("\nTOTALS\n", "\n{baseline_section(comparison)}\nTOTALS\n")
 
-    [_, best, other, last] = section(text, "BASELINE") else panic("it has two rows and a gain")
+    lines = section(text, "BASELINE")
+    [_, best, other, last, ..] = lines else panic("it has two rows and a gain")
     expect cells(best)[..3] == cells(top_row)[..3] and cells(other)[0] == "#{variant}"
     [best_gap, games] = best.words().list().last_items(2) else panic("a row is whole")
     [other_gap, other_games] = other.words().list().last_items(2) else panic("a row is whole")
-    ["Gain:", gain, "points"] = last.words().list() else panic("it's the gain")
+    ["Gain:", gain, ..] = last.words().list() else panic("it's the gain")
     expect games == other_games
     expect (hundredths(gain) - (hundredths(other_gap) - hundredths(best_gap))).abs() <= 1
+    check_gain(lines[3..], comparison)
+  }
+}
 
-    exact = comparison.baseline.gap() - comparison.best.gap()
-    expect is_percent(gain, exact, read_number(games), 2)
+type Brief = Int where 1 <= it <= 150
+
+// On so few games the gains fall on both sides of the margin, and a guest that wins can show a
+// loss.
+test "any gain between two variants has its margin, and the warning just if it's within that" (
+  seed: u32,
+  first_batch: Brief,
+) {
+  plan = Plan { seed, variants: 40, stages: 2, first_batch, keep_one_in: 4 }
+  playtest = stormy_playtest(plan, Terms { leaders: 1, invited: [10, 11, 19], budget: 20_000 })
+  for variant in 0..40 {
+    comparison = baseline.compare(playtest.ladder, playtest.final, variant)
+    check_gain(section(baseline_section(comparison), "BASELINE")[3..], comparison)
   }
 }
 
@@ -425,7 +461,7 @@ test "a playtest that's full of exact halves rounds each of them away from zero"
     lines = section(baseline_section(comparison), "BASELINE")
     check_result_row(lines[1], comparison.best)
     check_result_row(lines[2], comparison.baseline)
-    expect is_percent(lines[3].words().list()[1], comparison.gain(), 4000, 2)
+    check_gain(lines[3..], comparison)
   }
 }
 
