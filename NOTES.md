@@ -22,6 +22,8 @@
     machines changes the FINAL section.
 11. The gain over a baseline is the difference between the two gaps above it, apart from rounding.
 12. Apart from its own section, `--baseline` changes nothing in the report or the trace.
+13. A gain between two different variants never appears without its margin, nor without the warning if
+    it's no larger than that margin.
 
 ## Other rules
 - The coordinator, which keeps the saved tallies, stays up. Only the machines crash.
@@ -78,5 +80,7 @@
 - Both rows are from the last stage or heat that both variants finished, even if it was the best
   variant that stopped sooner on the ladder. No games are played for them.
 - The gain is worked out before the gaps are rounded. One that's only just below zero is `-0.00`.
+- The warning goes by the gain and the margin before either is rounded. So two that print the same may
+  have no warning.
 - The section comes just before TOTALS, or with `--verdict` after FINAL and a blank line.
 - A baseline that the playtest doesn't have exits with 2 before any output, and names `--baseline`.

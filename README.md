@@ -68,15 +68,20 @@ or with no final the first of the leaders. `tmp/main --baseline 0` adds:
     variant  2nd seat  3rd seat    wins by seat, %    gap  counted
     #10      1 ahead   2 ahead    34.8  33.8  31.5   3.25      400
     #0       nothing   nothing    47.3  27.0  25.8  21.50      400
-    Gain: 18.25 points
+    Gain: 18.25 points, give or take 15.00
 
 The gain is V's gap less the best variant's, in percentage points, worked out before they're rounded.
-It has a minus sign if V did better.
+It has a minus sign if V did better. `give or take` is the final's margin, 300/√n points for the n
+games in the two rows. If the gain, ignoring its sign, is no larger than that, another line says
+`Too few games to tell which is fairer.` A baseline that's itself the best has `Gain: 0.00 points` alone.
+
+The margin is a guide, not a bound: the true gain can fall outside it, with or without that warning.
 
 Variants are only compared on equal numbers of games, and the section plays none, so both rows are
 from the last stage or heat that both finished. #0 stopped at 400 games, and #10 is shown on its first
-400, though it went on to 12,100. A gain on so few games is rough. For a better one, invite V to a
-final: `--final 3 --invite 0 --baseline 0` compares the same two on 24,200 games, and the gain is 13.14.
+400, though it went on to 12,100. To narrow the margin, give both more games: four times as many halve
+it. Invite V to a final, or raise `--first-batch`. `--final 3 --invite 0 --baseline 0` compares the same
+two on 24,200 games, and the gain is 13.14, give or take 1.93.
 
 ## The game
 Three players race over 30 squares with one die. Mud on squares 9, 16 and 23 halves the next roll,
@@ -126,6 +131,9 @@ The baseline:
 - V is compared with the first in the final's standings, or with no final the first in the ladder's.
 - Both are shown as they stood after the last stage or heat that both finished, so on equal games.
 - The gain is V's gap less the best variant's, on those games. It may be far from the true gain.
+- The gain is judged too small to tell just when, ignoring its sign, it's no larger than the margin.
+  That's just when neither variant would put the other out of a final. Printing the margin and the
+  warning is only tested.
 
 The coordinator and the machines:
 - The coordinator saves a tally that takes its variant's batch further, whichever machine sent it.
@@ -163,8 +171,8 @@ numbers.
 - The options, the exit codes, the trace, the count of games played and its split between the ladder
   and the final, and that the same options give the same report.
 - That every baseline has a comparison, which is checked against a plain version. That the printed
-  gain is the difference of the printed gaps, apart from rounding, and that `--baseline` changes
-  nothing else in the report or the trace.
+  gain is the difference of the printed gaps, apart from rounding, and comes with its margin and any
+  warning. That `--baseline` changes nothing else in the report or the trace.
 - That the leader is a good one. It's a statistical search, and can miss the very fairest. On ten
   seeds, it's among the best five of an exhaustive playtest that takes over fifty times the games.
 - That a final's winner is the fairest finalist. On those ten seeds, with that playtest's leader

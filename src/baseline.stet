@@ -1,5 +1,6 @@
 // Compares the best variant with a baseline, on results that the playtest already has.
 import ./final { Final }
+import ./heat { is_beaten, margin }
 import ./ladder { Ladder }
 import ./tally { Tally }
 import ./variants { Variant }
@@ -81,4 +82,14 @@ pub fn Comparison.gain(self) -> Int {
   claim @best.gap() + result == @baseline.gap()
 
   @baseline.gap() - @best.gap()
+}
+
+// The gain, or the loss, is no larger than the final's margin.
+pub fn Comparison.is_within_margin(self) -> Bool {
+  claim result == (@gain() * @gain() <= 9 * @best.games)
+
+  // A gain only passes for more than luck if it would have put one of the two out of a final.
+  claim result == not (is_beaten(@baseline, [@best]) or is_beaten(@best, [@baseline]))
+
+  @gain().abs() <= margin(@best.games)
 }

@@ -99,13 +99,17 @@ pub spec fn unbeaten(field: [Tally]) -> [Tally] {
   field.filter(entry => not is_beaten(entry, field))
 }
 
-// The largest gap that stays in. Gaps are whole numbers, so rounding 3√n down changes nothing.
+// How far apart two gaps on n games may be by luck, in games. Gaps are whole numbers, so rounding
+// 3√n down changes nothing.
+pub fn margin(games: Size) -> Int { (9 * Int(games)).isqrt() }
+
+// The largest gap that stays in.
 fn Heat.cutoff(self) -> Int {
   require @is_finished()
   claim every entry in @saved { (entry.gap() > result) == is_beaten(entry, @saved) }
 
   smallest = @saved.map(entry => Int(entry.gap())).min() else panic("a heat has a finalist")
-  smallest + (9 * Int(@games)).isqrt()
+  smallest + margin(@games)
 }
 
 pub fn Heat.survivors(self) -> List<Tally> {

@@ -278,7 +278,7 @@ test "a baseline comes just before TOTALS" with scenarios {
     variant  2nd seat  3rd seat    wins by seat, %    gap  counted
     #3       nothing   2 ahead    35.7  30.2  34.1   5.50    1,000
     #0       nothing   nothing    42.3  31.4  26.3  16.00    1,000
-    Gain: 10.50 points
+    Gain: 10.50 points, give or take 9.49
 
     TOTALS
     Games: 6,000 counted, 6,250 played
@@ -320,7 +320,8 @@ test "a baseline needn't be among the leaders that are shown" with scenarios {
     variant  2nd seat  3rd seat    wins by seat, %   gap  counted
     #11      1 ahead   1 reroll   32.9  34.3  32.9  1.38      800
     #5       1 ahead   1 ahead    38.8  32.4  28.9  9.88      800
-    Gain: 8.50 points
+    Gain: 8.50 points, give or take 10.61
+    Too few games to tell which is fairer.
 
     TOTALS
     Games: 5,400 counted, 5,575 played
@@ -354,7 +355,7 @@ test "a baseline follows an undecided verdict" with scenarios {
     variant  2nd seat  3rd seat    wins by seat, %    gap  counted
     #10      1 ahead   2 ahead    35.1  32.7  32.2   2.88   24,200
     #0       nothing   nothing    42.2  31.5  26.2  16.01   24,200
-    Gain: 13.14 points
+    Gain: 13.14 points, give or take 1.93
 
     """
 
@@ -380,7 +381,7 @@ test "a baseline follows a winner's verdict" with scenarios {
     variant  2nd seat  3rd seat             wins by seat, %   gap  counted
     #10      1 ahead   2 ahead             34.9  33.3  31.8  3.13   96,800
     #43      1 reroll  1 ahead, 1 reroll   30.9  35.5  33.6  4.53   96,800
-    Gain: 1.40 points
+    Gain: 1.40 points, give or take 0.96
 
     """
 
@@ -423,7 +424,7 @@ test "a baseline follows the final in the whole report" with scenarios {
     variant  2nd seat  3rd seat    wins by seat, %    gap  counted
     #3       nothing   2 ahead    35.9  29.7  34.5   6.15    2,000
     #0       nothing   nothing    42.2  31.1  26.7  15.50    2,000
-    Gain: 9.35 points
+    Gain: 9.35 points, give or take 6.71
 
     TOTALS
     Games: 8,000 counted, 8,450 played
@@ -455,7 +456,8 @@ test "a baseline that ties with the best gains nothing" with scenarios {
     variant  2nd seat  3rd seat    wins by seat, %   gap  counted
     #5       1 ahead   1 ahead    34.0  32.0  34.0  2.00       50
     #8       nothing   3 ahead    34.0  32.0  34.0  2.00       50
-    Gain: 0.00 points
+    Gain: 0.00 points, give or take 42.43
+    Too few games to tell which is fairer.
 
     """
 
@@ -514,8 +516,9 @@ test "a baseline changes nothing else in the report or the trace" with scenarios
     plain = run_command(options).stdout
     output = run_command("{options} --baseline {variant}").stdout
     (before, some(rest)) = output.cut_text("\nBASELINE\n") else panic("it has the section")
-    (_, some(after)) = rest.cut_text(" points\n") else panic("the section ends with the gain")
-    expect "{before}{after}" == plain
+    (_, some(from_gain)) = rest.cut_text("\nGain: ") else panic("the section has a gain")
+    (_, some(after)) = from_gain.cut('\n') else panic("the gain's line ends")
+    expect before + after.trim_prefix("Too few games to tell which is fairer.\n") == plain
   })
 }
 
@@ -526,7 +529,7 @@ test "the default playtest's leader is shown on the games that #0 got" with scen
     variant  2nd seat  3rd seat    wins by seat, %    gap  counted
     #10      1 ahead   2 ahead    34.8  33.8  31.5   3.25      400
     #0       nothing   nothing    47.3  27.0  25.8  21.50      400
-    Gain: 18.25 points
+    Gain: 18.25 points, give or take 15.00
     """
 
   with_tool(() => {
@@ -545,7 +548,8 @@ test "a baseline that did better on the shared games gives a gain below zero" wi
     variant  2nd seat  3rd seat    wins by seat, %    gap  counted
     #10      1 ahead   2 ahead    15.0  35.0  50.0  35.00       20
     #0       nothing   nothing    40.0  25.0  35.0  15.00       20
-    Gain: -20.00 points
+    Gain: -20.00 points, give or take 67.08
+    Too few games to tell which is fairer.
 
     """
 

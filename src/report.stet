@@ -198,7 +198,15 @@ pub fn baseline_section(comparison: Comparison) -> Text uses nothing {
 
   "BASELINE\n"
     + unicode.format_table(rows, [:left, :left, :left, :right, :right, :right])
-    + "Gain: {percent(comparison.gain(), comparison.best, 2)} points\n"
+    + gain_lines(comparison)
+}
+
+fn gain_lines(comparison: Comparison) -> Text {
+  var text = "Gain: {percent(comparison.gain(), comparison.best, 2)} points"
+  if comparison.best.variant == comparison.baseline.variant { return text + "\n" }
+  text += ", give or take {margin_text(comparison.best.games)}\n"
+  if comparison.is_within_margin() { text += "Too few games to tell which is fairer.\n" }
+  text
 }
 
 fn totals(playtest: Playtest) -> Text {

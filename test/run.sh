@@ -22,7 +22,7 @@ expect_line default '^#10 +1 ahead +2 ahead +5 +35\.1 +33\.0 +31\.9 +3\.2 +12,10
 
 # So is this baseline, which adds its section and nothing else.
 "$PROGRAM" --baseline 0 > baseline
-expect_line baseline '^Gain: 18\.25 points$'
+expect_line baseline '^Gain: 18\.25 points, give or take 15\.00$'
 sed '/^BASELINE$/,/^$/d' baseline | diff default -
 
 # The most variants, stages and machines, and then the worst faults.
@@ -45,6 +45,7 @@ seq 0 1023 | diff - listed
 sed -n '/^BASELINE$/,/^$/p' final > baseline
 expect_line baseline '^#10 .* 2\.88 +24,200$'
 expect_line baseline '^#1023 .* 24,200$'
+expect_line baseline '^Gain: [0-9.]+ points, give or take 1\.93$'
 
 # The margin at 16,000,000 games is exactly 0.075.
 "$PROGRAM" --variants 5 --stages 1 --first-batch 1000000 --final 2 --final-games 30000000 > half
