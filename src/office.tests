@@ -1,5 +1,6 @@
 import ./plain_final { Ending, ending, plain_ending }
 import ./race { Seat }
+import ./report
 import ./stage { Promotion }
 import ./tally { Tally }
 
@@ -382,4 +383,50 @@ test "a round of the ladder is the ladder's waste, though it ends during the fin
   (alone, _) = run_with_log(plan, conditions)
   expect alone.costs.games_played == [50, 50, 50, 50]
   expect playtest.costs.games_played == [75, 75, 50, 50]
+}
+
+// The same as run_with_log, except that the machines are first switched on at `start`. That stands
+// in for a playtest that has already gone on for so long.
+fn run_from(
+  start: Duration,
+  plan: Plan,
+  conditions: Conditions,
+  terms: Terms? = none,
+) -> (Playtest, List<Entry>) {
+  var office = Office(plan, conditions, terms)
+  office.timeline = Timeline.new<Due>()
+  for id in 0..conditions.machines {
+    office.desks[id].machine = Machine.boot(office.desks[id].game_time, start)
+    office.timeline.schedule(start, :wake(id))
+  }
+
+  while not office.coordinator.is_done() { office.step() }
+
+  zeros = List.filled(plan.variants, 0)
+  var costs = Costs { games_played: zeros, games_played_in_final: zeros }
+  for entry in office.unseen { costs.count(entry.event, office.coordinator.ladder) }
+  playtest = Playtest {
+    ladder: office.coordinator.ladder,
+    final: office.coordinator.final,
+    costs,
+    traffic: office.network.traffic,
+    elapsed: office.timeline.now,
+  }
+
+  (playtest, office.unseen)
+}
+
+// A Duration ends at 320,255,973 hours, and this playtest takes a few hundred more.
+test "a playtest that outlasts 36,000 years ends with its report, and its true time" {
+  plan = Plan { ..small, variants: 3, stages: 1, first_batch: 20 }
+  worst = NetworkFaults { lost: 75, repeated: 75, late: 75 }
+  conditions = Conditions { machines: 1, crashes: 75, network: worst }
+  terms = each(none, Terms { leaders: 3, budget: 180 })
+  (early, _) = run_with_log(plan, conditions, terms)
+  (late, _) = run_from(1h * 320_255_973, plan, conditions, terms)
+
+  hours = early.elapsed / 1h
+  expect hours > 1
+  expect report.write(late, 3)
+    == report.write(early, 3).replace("time: {hours}:", "time: {320_255_973 + hours}:")
 }
