@@ -198,6 +198,11 @@ fn Coordinator.assign(
   request: Request,
   edit decisions: List<Decision>,
 ) -> Order? {
+  // However late it is, a batch goes out with a lease that's still to expire.
+  claim if result is some(:play(batch, _)) {
+    @leases.get(batch.tally.variant) is some(lease) and lease.holder == sender and now < lease.expires
+  }
+
   batch = try @choose(now, sender, request.game_time)
   variant = batch.tally.variant
   lease = Lease { holder: sender, game_time: request.game_time, expires: now + lease_time }

@@ -44,6 +44,9 @@ pub fn Machine.wake(edit self, now: Duration) -> Report {
   // The answer will repeat this time, so the machine will heed it if it hasn't moved on by then.
   claim result.free_since() == @free_since()
 
+  // However late it is, the machine will wake again.
+  claim if @game_time > 0s { @wake_at > now }
+
   match @activity {
     :asking(request) => {
       @wake_at = now + ask_interval

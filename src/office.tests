@@ -430,3 +430,25 @@ test "a playtest that outlasts 36,000 years ends with its report, and its true t
   expect report.write(late, 3)
     == report.write(early, 3).replace("time: {hours}:", "time: {320_255_973 + hours}:")
 }
+
+type Bits = Int where 20 <= it <= 60
+
+// A clock that runs out is likely to do so at a power of two, so each run starts just before one.
+test "any office does the same things, at the same intervals, however late it starts" (
+  seed: u32,
+  bits: Bits,
+  machines: Few,
+  faults: (Chance, Chance, Chance, Chance),
+  has_final: Bool,
+) {
+  (crashes, lost, repeated, late) = faults
+  plan = Plan { seed, variants: 6, stages: 2, first_batch: 40, keep_one_in: 2 }
+  conditions = Conditions { machines, crashes, network: NetworkFaults { lost, repeated, late } }
+  terms = if has_final { Terms { leaders: 3, budget: 1000 } } else { none }
+  start = 1us * (1 << bits) - 1s
+  (early, early_log) = run_with_log(plan, conditions, terms)
+  (later, later_log) = run_from(start, plan, conditions, terms)
+
+  expect later_log.map(entry => Entry { ..entry, time: entry.time - start }) == early_log
+  expect Playtest { ..later, elapsed: later.elapsed - start } == early
+}
