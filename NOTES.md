@@ -24,6 +24,7 @@
 12. Apart from its own section, `--baseline` changes nothing in the report or the trace.
 13. A gain between two different variants never appears without its margin, nor without the warning if
     it's no larger than that margin.
+14. However long a playtest lasts in simulated time, it ends with its report, and with its true time.
 
 ## Other rules
 - The coordinator, which keeps the saved tallies, stays up. Only the machines crash.

@@ -91,8 +91,8 @@ third seats a head start of up to 7 squares, and up to 3 rerolls, which are spen
 ## The code
 In src/, `coordinator` and `machine` are the rules of the two kinds of node, and `messages` is what they
 say. `tally`, `stage` and `ladder` keep the counts and decide the promotions, and `heat` and `final`
-decide who is out. `baseline` picks the two results that the gain is from. `office`, `network` and
-`timeline` are the simulation. NOTES.md has the decisions that the brief left open.
+decide who is out. `baseline` picks the two results that the gain is from. `office`, `network`,
+`timeline` and `clock` are the simulation. NOTES.md has the decisions that the brief left open.
 
 ## What's proved
 A *tally* is a variant's count of wins for each seat. Machines report their tallies, and the coordinator
@@ -145,6 +145,8 @@ The coordinator and the machines:
 - Each order carries the mark of the request or batch that it answers. A machine ignores an order
   unless that's its present mark. A free machine takes up the batch that answers its request.
 - Each round that a machine plays adds to its batch's tally, and never goes past the batch's end.
+- However late the simulated time is, a machine that wakes plans its next wake for later, and a batch
+  goes out with a lease that's still to expire.
 
 Where the proofs stop:
 - They don't cover reading the options, or printing the report. That includes its percentages.
@@ -160,6 +162,8 @@ numbers.
   moves. Whole runs with generated faults are audited from their events, and their tallies are compared
   with games played afresh. Their finals are compared with a plain version, and their ladders with the
   same run without a final.
+- That a playtest can last any simulated time. Runs whose clocks start as late as 2^120 microseconds do
+  the same things at the same intervals as from zero.
 - That a machine stops when it's told to, and that in whole runs no late message stops one whose batch
   has been its own all along.
 - That new variants start in a shuffled order, that every fourth machine is slow and nobody waits for

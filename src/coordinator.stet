@@ -2,6 +2,7 @@
 // unfinished batch to a machine. Leases only save work: the counts stay right even if two machines
 // play one batch.
 import random
+import ./clock { Time }
 import ./final { Final, Terms }
 import ./ladder { Ladder, Plan }
 import ./messages { Batch, MachineId, Order, Report, Request }
@@ -12,7 +13,7 @@ import ./variants { Variant }
 // A batch may move to another machine once its holder has been silent for this long.
 const lease_time = 30s
 
-type Lease { holder: MachineId, game_time: Duration, expires: Duration }
+type Lease { holder: MachineId, game_time: Duration, expires: Time }
 
 pub type Coordinator {
   pub readonly ladder: Ladder,
@@ -63,7 +64,7 @@ pub fn Coordinator.is_done(self) -> Bool {
 
 spec fn Coordinator.is_held_by_another(
   self,
-  now: Duration,
+  now: Time,
   sender: MachineId,
   variant: Variant,
 ) -> Bool {
@@ -80,12 +81,7 @@ spec fn Coordinator.is_from_finished_batch(self, tally: Tally) -> Bool {
   }
 }
 
-pub fn Coordinator.receive(
-  edit self,
-  now: Duration,
-  sender: MachineId,
-  report: Report,
-) -> Response {
+pub fn Coordinator.receive(edit self, now: Time, sender: MachineId, report: Report) -> Response {
   claim @ladder.continues(old @ladder) and @terms == old @terms
 
   // Nothing that happens in the final changes the ladder.
@@ -176,7 +172,7 @@ fn Coordinator.record(edit self, tally: Tally, edit decisions: List<Decision>) {
 
 // Returns false if the batch isn't the sender's any more. The sender may hold the same variant's
 // next batch, and still be playing one that's finished.
-fn Coordinator.renew(edit self, now: Duration, sender: MachineId, progress: Tally) -> Bool {
+fn Coordinator.renew(edit self, now: Time, sender: MachineId, progress: Tally) -> Bool {
   edit lease = @leases.get(progress.variant) else return false
   if lease.holder != sender { return false }
   is_finished = if @final is some(final) {
@@ -186,26 +182,28 @@ fn Coordinator.renew(edit self, now: Duration, sender: MachineId, progress: Tall
   }
 
   if is_finished { return false }
-  lease.expires = now + lease_time
+  lease.expires = now.plus(lease_time)
   true
 }
 
 // If there's no work, there's no answer, and the machine asks again later.
 fn Coordinator.assign(
   edit self,
-  now: Duration,
+  now: Time,
   sender: MachineId,
   request: Request,
   edit decisions: List<Decision>,
 ) -> Order? {
   // However late it is, a batch goes out with a lease that's still to expire.
   claim if result is some(:play(batch, _)) {
-    @leases.get(batch.tally.variant) is some(lease) and lease.holder == sender and now < lease.expires
+    @leases.get(batch.tally.variant) is some(lease)
+      and lease.holder == sender
+      and now < lease.expires
   }
 
   batch = try @choose(now, sender, request.game_time)
   variant = batch.tally.variant
-  lease = Lease { holder: sender, game_time: request.game_time, expires: now + lease_time }
+  lease = Lease { holder: sender, game_time: request.game_time, expires: now.plus(lease_time) }
   if @leases.put(variant, lease) is some(earlier) and earlier.holder != sender {
     decisions.push(:moved(variant, earlier.holder))
   }
@@ -222,7 +220,7 @@ type Opening =
 
 fn Coordinator.opening(
   self,
-  now: Duration,
+  now: Time,
   sender: MachineId,
   game_time: Duration,
   variant: Variant,
@@ -236,7 +234,7 @@ fn Coordinator.opening(
 }
 
 // Prefers a later stage, and then a tally with more games, so that new variants come last.
-fn Coordinator.choose(self, now: Duration, sender: MachineId, game_time: Duration) -> Batch? {
+fn Coordinator.choose(self, now: Time, sender: MachineId, game_time: Duration) -> Batch? {
   if @final is some(final) { return @choose_from(final.batches(), now, sender, game_time) }
 
   offers = @starting_order.filter_map(variant => {
@@ -255,7 +253,7 @@ type Offer { variant: Variant, priority: (Int, Int, Int) }
 fn Coordinator.choose_from(
   self,
   batches: [Batch],
-  now: Duration,
+  now: Time,
   sender: MachineId,
   game_time: Duration,
 ) -> Batch? {

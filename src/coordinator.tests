@@ -15,7 +15,7 @@ fn played(batch: Batch, games: Size) -> Tally {
 const twice_as_quick = 8
 const quickest = 9
 
-fn Coordinator.ask(edit self, now: Duration, sender: MachineId, finished: Tally? = none) -> Batch? {
+fn Coordinator.ask(edit self, now: Time, sender: MachineId, finished: Tally? = none) -> Batch? {
   game_time = if sender == quickest {
     49ms
   } else if sender == twice_as_quick {
@@ -29,36 +29,37 @@ fn Coordinator.ask(edit self, now: Duration, sender: MachineId, finished: Tally?
 }
 
 fn Coordinator.start(edit self, sender: MachineId) -> Batch {
-  @ask(0s, sender) else panic("there's a variant left to start")
+  @ask(Time(0s), sender) else panic("there's a variant left to start")
 }
 
 test "each machine gets its own variant, until none is left" {
   var coordinator = coordinator_of(2)
   expect coordinator.start(0).tally.variant != coordinator.start(1).tally.variant
-  expect coordinator.ask(0s, 2) is none
+  expect coordinator.ask(Time(0s), 2) is none
 }
 
 test "a machine that has restarted resumes its own batch from the saved tally" {
   var coordinator = coordinator_of(3)
   batch = coordinator.start(0)
-  expect coordinator.receive(1s, 0, :progress(played(batch, 4), 0s)) == Response {}
-  expect coordinator.ask(2s, 0) == Batch { tally: played(batch, 4), goal: 10 }
+  expect coordinator.receive(Time(1s), 0, :progress(played(batch, 4), Time(0s))) == Response {}
+  expect coordinator.ask(Time(2s), 0) == Batch { tally: played(batch, 4), goal: 10 }
 }
 
 test "a silent machine's batch moves, and its late report counts once" {
   var coordinator = coordinator_of(1)
   batch = coordinator.start(0)
-  _ = coordinator.receive(10s, 0, :progress(played(batch, 4), 0s))
-  expect coordinator.ask(39s, 1) is none
-  expect coordinator.ask(40s, 1) == Batch { tally: played(batch, 4), goal: 10 }
+  _ = coordinator.receive(Time(10s), 0, :progress(played(batch, 4), Time(0s)))
+  expect coordinator.ask(Time(39s), 1) is none
+  expect coordinator.ask(Time(40s), 1) == Batch { tally: played(batch, 4), goal: 10 }
 
-  expect coordinator.receive(41s, 0, :progress(played(batch, 8), 0s)).order == :stop(0s)
-  expect coordinator.receive(42s, 1, :progress(played(batch, 6), 0s)).order is none
+  expect coordinator.receive(Time(41s), 0, :progress(played(batch, 8), Time(0s))).order
+    == :stop(Time(0s))
+  expect coordinator.receive(Time(42s), 1, :progress(played(batch, 6), Time(0s))).order is none
   expect coordinator.ladder.trials[0].saved == played(batch, 8)
   expect not coordinator.ladder.is_complete()
 
   for sender in [1, 0, 1] {
-    expect coordinator.ask(43s, sender, played(batch, 10)) is none
+    expect coordinator.ask(Time(43s), sender, played(batch, 10)) is none
   }
 
   expect coordinator.ladder.stages[0].finished == [played(batch, 10)]
@@ -70,8 +71,8 @@ test "a promoted variant resumes before a new one starts, while a slow one is st
   _slow = coordinator.start(0)
   first = coordinator.start(1)
   second = coordinator.start(2)
-  expect coordinator.ask(1s, 1, played(first, 10)) is some(fresh) and fresh.tally.games == 0
-  expect coordinator.ask(1s, 2, played(second, 10))
+  expect coordinator.ask(Time(1s), 1, played(first, 10)) is some(fresh) and fresh.tally.games == 0
+  expect coordinator.ask(Time(1s), 2, played(second, 10))
     == Batch { tally: coordinator.ladder.stages[0].ranking()[0], goal: 30 }
 }
 
@@ -81,12 +82,13 @@ test "a much quicker machine takes a batch over, but only when there's nothing e
   other = coordinator.start(quickest)
   expect other.tally.variant != slow.tally.variant
 
-  _ = coordinator.receive(1s, 0, :progress(played(slow, 4), 0s))
-  expect coordinator.ask(1s, twice_as_quick) is none
-  expect coordinator.ask(2s, quickest, played(other, 10))
+  _ = coordinator.receive(Time(1s), 0, :progress(played(slow, 4), Time(0s)))
+  expect coordinator.ask(Time(1s), twice_as_quick) is none
+  expect coordinator.ask(Time(2s), quickest, played(other, 10))
     == Batch { tally: played(slow, 4), goal: 10 }
-  expect coordinator.receive(3s, 0, :progress(played(slow, 6), 0s)).order == :stop(0s)
-  expect coordinator.ask(3s, 0) is none
+  expect coordinator.receive(Time(3s), 0, :progress(played(slow, 6), Time(0s))).order
+    == :stop(Time(0s))
+  expect coordinator.ask(Time(3s), 0) is none
 }
 
 // The variants in the order that free machines are given them.
@@ -116,14 +118,17 @@ fn coordinator_after(reports: [(Variant, Size)]) -> Coordinator {
   var rng = random.new(1)
   plan = Plan { seed: 1, variants: 8, stages: 3, first_batch: 1, keep_one_in: 2 }
   var coordinator = Coordinator(plan, edit rng)
-  for (variant, games) in reports { _ = coordinator.receive(0s, 7, progress(variant, games)) }
+  for (variant, games) in reports {
+    _ = coordinator.receive(Time(0s), 7, progress(variant, games))
+  }
+
   coordinator
 }
 
 fn progress(variant: Variant, games: Size) -> Report {
   var tally = Tally(1, variant)
   tally.play_until(games)
-  :progress(tally, 0s)
+  :progress(tally, Time(0s))
 }
 
 test "unheld batches go out by latest stage, and then by most games" {
@@ -137,56 +142,59 @@ test "a machine gets the batch that it held before one of a later stage, and tha
   var coordinator = coordinator_after([])
   held = coordinator.start(0)
   for step in 1..=2 {
-    _ = coordinator.receive(1s, 7, progress((held.tally.variant + step) % 8, 1))
+    _ = coordinator.receive(Time(1s), 7, progress((held.tally.variant + step) % 8, 1))
   }
 
   expect coordinator.ladder.stages[0].promotions.size == 1
 
-  request = Request { free_since: 2s, game_time: 100ms, finished: none }
-  expect coordinator.receive(2s, 0, :ready(request))
-    == Response { order: :play(held, 2s), decisions: [:assigned(held)] }
+  request = Request { free_since: Time(2s), game_time: 100ms, finished: none }
+  expect coordinator.receive(Time(2s), 0, :ready(request))
+    == Response { order: :play(held, Time(2s)), decisions: [:assigned(held)] }
 }
 
 test "a lease lasts 30 seconds, and then its batch goes out before a new variant" {
   var coordinator = coordinator_of(9)
   batch = coordinator.start(0)
-  _ = coordinator.receive(0s, 0, :progress(played(batch, 4), 0s))
+  _ = coordinator.receive(Time(0s), 0, :progress(played(batch, 4), Time(0s)))
   unreported = coordinator.start(1)
   for sender in 2..5 {
-    expect coordinator.ask(29.999s, sender) is some(fresh)
+    expect coordinator.ask(Time(29.999s), sender) is some(fresh)
       and fresh != unreported
       and fresh.tally.games == 0
   }
 
-  expect coordinator.ask(30s, 5) == Batch { tally: played(batch, 4), goal: 10 }
-  expect coordinator.ask(30s, 6) == unreported
+  expect coordinator.ask(Time(30s), 5) == Batch { tally: played(batch, 4), goal: 10 }
+  expect coordinator.ask(Time(30s), 6) == unreported
 }
 
 test "finishing any stage frees the variant, and stops a machine that's still playing it" {
   var coordinator = coordinator_after([(0, 1), (1, 1), (2, 1), (3, 1)])
   for sender in 0..2 { expect coordinator.start(sender).goal == 3 }
-  for variant in 0..2 { _ = coordinator.receive(1s, 7, progress(variant, 3)) }
+  for variant in 0..2 { _ = coordinator.receive(Time(1s), 7, progress(variant, 3)) }
 
-  expect coordinator.receive(2s, each(0, 1), progress(0, 2)).order == :stop(0s)
-  expect coordinator.ask(2s, 2)?.goal == 7
+  expect coordinator.receive(Time(2s), each(0, 1), progress(0, 2)).order == :stop(Time(0s))
+  expect coordinator.ask(Time(2s), 2)?.goal == 7
 }
 
 test "a machine that's still playing a finished batch is stopped, even if it holds the next one" {
   var coordinator = coordinator_of(2)
   batches = [coordinator.start(0), coordinator.start(1)]
   for batch in batches {
-    _ = coordinator.receive(1s, 7, :progress(played(batch, 10), 0s))
+    _ = coordinator.receive(Time(1s), 7, :progress(played(batch, 10), Time(0s)))
   }
 
   promoted = coordinator.ladder.stages[0].promotions[0].variant
   sender = batches.find_where(batch => batch.tally.variant == promoted) else panic("it was started")
 
   // A copy of its first request arrives late, and it will ignore the answer.
-  request = Request { free_since: 0s, game_time: 100ms, finished: none }
-  expect coordinator.receive(2s, sender, :ready(request)).order is some(:play(next, _))
+  request = Request { free_since: Time(0s), game_time: 100ms, finished: none }
+  expect coordinator.receive(Time(2s), sender, :ready(request)).order is some(:play(next, _))
     and next.goal == 30
-  expect coordinator.receive(3s, sender, :progress(played(batches[sender], 4), 0s)).order
-    == :stop(0s)
+  expect coordinator.receive(
+    Time(3s),
+    sender,
+    :progress(played(batches[sender], 4), Time(0s)),
+  ).order == :stop(Time(0s))
 }
 
 // Its stages end at 1, 3 and 7 games. #0 has finished the second and #1 only the first, so heat 1
@@ -197,7 +205,7 @@ fn coordinator_in_final(budget: final.Budget = 100) -> Coordinator {
   var coordinator = Coordinator(plan, edit rng, Terms { leaders: 2, budget })
   for (variant, games) in [(0, 1), (1, 1), (0, 3)] {
     expect coordinator.final is none and not coordinator.is_done()
-    _ = coordinator.receive(0s, 7, progress(variant, games))
+    _ = coordinator.receive(Time(0s), 7, progress(variant, games))
   }
 
   coordinator
@@ -211,14 +219,14 @@ test "the final starts when the ladder ends, and resumes the saved tallies" {
     and batches.all(each => each.goal == 6)
 
   // The first to finish waits for the other.
-  expect coordinator.ask(1s, 0, played(batches[0], 6)) is none
-  expect coordinator.ask(2s, 1, played(batches[1], 6))?.goal == 12
+  expect coordinator.ask(Time(1s), 0, played(batches[0], 6)) is none
+  expect coordinator.ask(Time(2s), 1, played(batches[1], 6))?.goal == 12
   expect coordinator.ladder == ladder and not coordinator.is_done()
 }
 
 test "a heat that's over the budget is given to nobody" {
   var coordinator = coordinator_in_final(7)
-  expect coordinator.is_done() and coordinator.ask(0s, 0) is none
+  expect coordinator.is_done() and coordinator.ask(Time(0s), 0) is none
 }
 
 test "a finalist plays on past the ends of stages that it never reached" {
@@ -226,29 +234,29 @@ test "a finalist plays on past the ends of stages that it never reached" {
   _ = coordinator.start(0)
   expect coordinator.start(1).tally.variant == 1
   for games in [2, 4, 2, 3] {
-    expect coordinator.receive(1s, 1, progress(1, games)).order is none
+    expect coordinator.receive(Time(1s), 1, progress(1, games)).order is none
   }
 }
 
 test "a machine that's still playing the ladder or an earlier heat is stopped, even if it holds the next" {
   var coordinator = coordinator_in_final()
   expect coordinator.start(0).tally.variant == 0
-  expect coordinator.receive(1s, 0, progress(0, 2)).order == :stop(0s)
+  expect coordinator.receive(Time(1s), 0, progress(0, 2)).order == :stop(Time(0s))
 
-  for variant in 0..2 { _ = coordinator.receive(2s, 7, progress(variant, 6)) }
-  expect coordinator.ask(2s, 0) is some(next) and next.tally.variant == 0 and next.goal == 12
-  expect coordinator.receive(3s, 0, progress(0, 5)).order == :stop(0s)
-  expect coordinator.receive(3s, 0, progress(0, 7)).order is none
+  for variant in 0..2 { _ = coordinator.receive(Time(2s), 7, progress(variant, 6)) }
+  expect coordinator.ask(Time(2s), 0) is some(next) and next.tally.variant == 0 and next.goal == 12
+  expect coordinator.receive(Time(3s), 0, progress(0, 5)).order == :stop(Time(0s))
+  expect coordinator.receive(Time(3s), 0, progress(0, 7)).order is none
 }
 
 test "a finalist's batch moves from a silent machine, or to a much quicker one" {
   var coordinator = coordinator_in_final()
   batch = coordinator.start(0)
   _ = coordinator.start(1)
-  _ = coordinator.receive(1s, 0, progress(0, 4))
-  expect coordinator.ask(29s, twice_as_quick) is none
+  _ = coordinator.receive(Time(1s), 0, progress(0, 4))
+  expect coordinator.ask(Time(29s), twice_as_quick) is none
 
-  (now, sender) = each((31s, 2), (2s, quickest))
+  (now, sender) = each((Time(31s), 2), (Time(2s), quickest))
   expect coordinator.ask(now, sender) == Batch { tally: played(batch, 4), goal: 6 }
-  expect coordinator.receive(now, 0, progress(0, 5)).order == :stop(0s)
+  expect coordinator.receive(now, 0, progress(0, 5)).order == :stop(Time(0s))
 }

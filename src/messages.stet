@@ -4,6 +4,7 @@
 // A machine comes free, asks for one batch and plays it. Every message about that batch gives the
 // time when it came free, which tells it from a message about an older one, even of the same
 // variant.
+import ./clock { Time }
 import ./tally { Tally }
 
 pub type MachineId = Size
@@ -22,13 +23,13 @@ pub fn Batch.round_size(self) -> Size {
 }
 
 pub data Request {
-  free_since: Duration,
+  free_since: Time,
   game_time: Duration,  // How long the machine takes over one game.
   finished: Tally?,     // The machine's last batch, which it repeats until it has new work.
 }
 
 // From a machine to the coordinator.
-pub type Report = progress(tally: Tally, free_since: Duration) | ready(Request)
+pub type Report = progress(tally: Tally, free_since: Time) | ready(Request)
 
 pub spec fn Report.tally(self) -> Tally? {
   match self {
@@ -37,7 +38,7 @@ pub spec fn Report.tally(self) -> Tally? {
   }
 }
 
-pub spec fn Report.free_since(self) -> Duration {
+pub spec fn Report.free_since(self) -> Time {
   match self {
     :progress(_, free_since) => free_since
     :ready(request) => request.free_since
@@ -45,9 +46,9 @@ pub spec fn Report.free_since(self) -> Duration {
 }
 
 // From the coordinator to a machine.
-pub type Order = play(batch: Batch, free_since: Duration) | stop(free_since: Duration)
+pub type Order = play(batch: Batch, free_since: Time) | stop(free_since: Time)
 
-pub fn Order.free_since(self) -> Duration {
+pub fn Order.free_since(self) -> Time {
   match self {
     :play(_, free_since) | :stop(free_since) => free_since
   }

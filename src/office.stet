@@ -1,5 +1,6 @@
 // Runs the coordinator and the machines on the simulated network. They share nothing but messages.
 import random
+import ./clock { Time }
 import ./coordinator { Coordinator, Decision }
 import ./final { Final, Terms }
 import ./ladder { Ladder, Plan }
@@ -24,7 +25,7 @@ pub type Event =
   | restarted
   | decided(Decision)  // The coordinator decided this on hearing from the machine.
 
-pub data Entry { time: Duration, machine: MachineId, event: Event }
+pub data Entry { time: Time, machine: MachineId, event: Event }
 
 // What the work cost. No node knows all of this, since a crash takes its games with it.
 pub data Costs {
@@ -40,7 +41,7 @@ pub data Playtest {
   final: Final? = none,
   costs: Costs,
   traffic: Traffic,
-  elapsed: Duration,
+  elapsed: Time,
 }
 
 type Due =
@@ -123,8 +124,8 @@ fn Office.new(plan: Plan, conditions: Conditions, terms: Terms? = none) -> Offic
   network = Network(conditions.network, random.new(rng.next()))
   for id in 0..conditions.machines {
     game_time = draw_game_time(id, edit rng)
-    desks.push(Desk { game_time, machine: Machine.boot(game_time, 0s) })
-    timeline.schedule(0s, :wake(id))
+    desks.push(Desk { game_time, machine: Machine.boot(game_time, timeline.now) })
+    timeline.schedule(timeline.now, :wake(id))
   }
 
   Office { coordinator, desks, network, timeline, crash_chance: conditions.crashes, rng }
@@ -157,12 +158,13 @@ fn Office.wake(edit self, id: MachineId) {
   report = machine.wake(now)
   if network.happens(@crash_chance, edit @rng) { return @crash(id) }
   @seat(id, machine)
-  for delay in @network.send() { @timeline.schedule(now + delay, :report(id, report)) }
+  for delay in @network.send() { @timeline.schedule(now.plus(delay), :report(id, report)) }
 }
 
 fn Office.crash(edit self, id: MachineId) {
   @desks[id].machine = none
-  @timeline.schedule(@timeline.now + Duration.from_seconds(@rng.between(10, 120)), :restart(id))
+  outage = Duration.from_seconds(@rng.between(10, 120))
+  @timeline.schedule(@timeline.now.plus(outage), :restart(id))
   @note(id, :crashed)
 }
 
@@ -175,7 +177,9 @@ fn Office.deliver_report(edit self, id: MachineId, report: Report) {
   response = @coordinator.receive(@timeline.now, id, report)
   for decision in response.decisions { @note(id, :decided(decision)) }
   order = response.order else return
-  for delay in @network.send() { @timeline.schedule(@timeline.now + delay, :order(id, order)) }
+  for delay in @network.send() {
+    @timeline.schedule(@timeline.now.plus(delay), :order(id, order))
+  }
 }
 
 fn Office.deliver_order(edit self, id: MachineId, order: Order) {

@@ -141,13 +141,17 @@ test "a seed repeats its run" {
   expect run_with_log(small, stormy) != run_with_log(Plan { ..small, seed: 2 }, stormy)
 }
 
+fn Time.since(self, earlier: Time) -> Duration {
+  Duration.checked_from_micros(Int(@micros - earlier.micros)) else panic("a test's runs are short")
+}
+
 // How long each machine took over a game, in every round that followed straight on from another.
 fn game_times(log: [Entry], machines: Int) -> List<Set<Duration>> {
   var times = List.filled(machines, Set<Duration>()), previous = Map<MachineId, Entry>()
   for entry in log {
     before = previous.put(entry.machine, entry) else continue
     if before.event is :played(_, _, _) and entry.event is :played(_, _, games) {
-      times[entry.machine].add((entry.time - before.time) / games)
+      times[entry.machine].add(entry.time.since(before.time) / games)
     }
   }
 
@@ -182,18 +186,19 @@ test "the playtest doesn't wait for a slow machine's last batch" {
   expect log.any(entry => entry.event is :decided(:moved(_, 3)))
 
   // The slow machine would need at least 400 seconds, and a quick one needs at most 100 a batch.
-  expect playtest.elapsed < 210s
+  expect playtest.elapsed < Time(210s)
 }
 
 test "a crashed machine plays nothing until it restarts, 10 to 120 seconds later" {
   (_, log) = run_with_log(long_batches, Conditions { ..stormy, crashes: 50 })
-  var down_since = Map<MachineId, Duration>(), outages = List<Duration>()
+  var down_since = Map<MachineId, Time>(), outages = List<Duration>()
   for entry in log {
     match entry.event {
       :crashed => expect down_since.put(entry.machine, entry.time) is none
       :restarted => {
-        since = down_since.swap_remove(entry.machine) else panic("only a crashed machine restarts")
-        outages.push(entry.time - since)
+        crashed_at =
+          down_since.swap_remove(entry.machine) else panic("only a crashed machine restarts")
+        outages.push(entry.time.since(crashed_at))
       }
       :played(_, _, _) => expect not down_since.has(entry.machine)
       :decided(_) => {}
@@ -203,11 +208,11 @@ test "a crashed machine plays nothing until it restarts, 10 to 120 seconds later
   expect outages.min() == 10s and outages.max() == 120s
 }
 
-// When each message that's on its way will arrive.
+// How long after the start each message that's on its way will arrive.
 fn Office.arrivals(edit self) -> List<Duration> {
   var times = List<Duration>()
   while @timeline.advance() is some(due) {
-    if due is :report(_, _) | :order(_, _) { times.push(@timeline.now) }
+    if due is :report(_, _) | :order(_, _) { times.push(@timeline.now.since(Time(0s))) }
   }
 
   times
@@ -219,8 +224,8 @@ test "reports and orders are lost, repeated and delayed as the network decides" 
   if each(true, false) {
     office.wake(0)
   } else {
-    var machine = Machine.boot(100ms, 0s)
-    office.deliver_report(0, machine.wake(0s))
+    var machine = Machine.boot(100ms, Time(0s))
+    office.deliver_report(0, machine.wake(Time(0s)))
   }
 
   expect office.arrivals() == same_network.send().sorted()
@@ -388,7 +393,7 @@ test "a round of the ladder is the ladder's waste, though it ends during the fin
 // The same as run_with_log, except that the machines are first switched on at `start`. That stands
 // in for a playtest that has already gone on for so long.
 fn run_from(
-  start: Duration,
+  start: Time,
   plan: Plan,
   conditions: Conditions,
   terms: Terms? = none,
@@ -423,15 +428,15 @@ test "a playtest that outlasts 36,000 years ends with its report, and its true t
   conditions = Conditions { machines: 1, crashes: 75, network: worst }
   terms = each(none, Terms { leaders: 3, budget: 180 })
   (early, _) = run_with_log(plan, conditions, terms)
-  (late, _) = run_from(1h * 320_255_973, plan, conditions, terms)
+  (late, _) = run_from(Time(1h * 320_255_973), plan, conditions, terms)
 
-  hours = early.elapsed / 1h
+  hours = early.elapsed.since(Time(0s)) / 1h
   expect hours > 1
   expect report.write(late, 3)
     == report.write(early, 3).replace("time: {hours}:", "time: {320_255_973 + hours}:")
 }
 
-type Bits = Int where 20 <= it <= 60
+type Bits = Int where 20 <= it <= 120
 
 // A clock that runs out is likely to do so at a power of two, so each run starts just before one.
 test "any office does the same things, at the same intervals, however late it starts" (
@@ -445,10 +450,10 @@ test "any office does the same things, at the same intervals, however late it st
   plan = Plan { seed, variants: 6, stages: 2, first_batch: 40, keep_one_in: 2 }
   conditions = Conditions { machines, crashes, network: NetworkFaults { lost, repeated, late } }
   terms = if has_final { Terms { leaders: 3, budget: 1000 } } else { none }
-  start = 1us * (1 << bits) - 1s
+  start = Time { micros: i128(1) << bits }.plus(-1s)
   (early, early_log) = run_with_log(plan, conditions, terms)
   (later, later_log) = run_from(start, plan, conditions, terms)
 
-  expect later_log.map(entry => Entry { ..entry, time: entry.time - start }) == early_log
-  expect Playtest { ..later, elapsed: later.elapsed - start } == early
+  expect later_log.map(entry => Entry { ..entry, time: Time(entry.time.since(start)) }) == early_log
+  expect Playtest { ..later, elapsed: Time(later.elapsed.since(start)) } == early
 }

@@ -1,6 +1,7 @@
 // Writes up a playtest. Stages are numbered from 1 here, and from 0 everywhere else.
 import unicode
 import ./baseline { Comparison }
+import ./clock { Time }
 import ./final { Final }
 import ./ladder { Ladder }
 import ./network { Traffic }
@@ -246,9 +247,9 @@ fn event_text(event: Event, machine: Str) -> Text {
   }
 }
 
-fn clock_text(time: Duration) -> Text {
-  seconds = time.seconds()
-  "{seconds / 3600}:{(seconds / 60 % 60).zero_pad(2)}:{(seconds % 60).zero_pad(2)}"
+fn clock_text(time: Time) -> Text {
+  seconds = time.micros / 1_000_000
+  "{seconds / 3600}:{Int(seconds / 60 % 60).zero_pad(2)}:{Int(seconds % 60).zero_pad(2)}"
 }
 
 // Fills indented lines with the words.

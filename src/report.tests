@@ -18,7 +18,7 @@ fn playtest_of(count: ladder.VariantCount, reports: [(Int, Int)], played: List<I
     ladder,
     costs: Costs { games_played: played, crashes: 2, moves: 1 },
     traffic: Traffic { sent: 1200, lost: 3, late: 4, repeated: 5 },
-    elapsed: 1h + 2m + 3.9s,
+    elapsed: Time(1h + 2m + 3.9s),
   }
 }
 
@@ -467,15 +467,28 @@ test "a playtest that's full of exact halves rounds each of them away from zero"
 
 test "a promotion's trace line gives its stage and rank" {
   event = Event.decided(:promoted(2, Promotion { variant: 7, rank: 5, among: 19 }))
-  expect trace_line(Entry { time: 61m, machine: 0, event })
+  expect trace_line(Entry { time: Time(61m), machine: 0, event })
     == "1:01:00 #7 is promoted to stage 4, ranking 5 of 19\n"
+}
+
+type Sixtieth = Int where 0 <= it < 60
+
+test "a time is printed in full, however late it is" (
+  bits: u8,
+  minute: Sixtieth,
+  second: Sixtieth,
+) {
+  hours = (i128(1) << (bits % 90)) - 1
+  time = Time { micros: hours * 3_600_000_000 }.plus(1m * minute + 1s * second + 999ms)
+  expect trace_line(Entry { time, machine: 0, event: :crashed })
+    == "{hours}:{minute.zero_pad(2)}:{second.zero_pad(2)} machine 1 crashes\n"
 }
 
 test "a heat's trace lines give its number, and a gap with two decimals" {
   var entry = Tally(1, 10)
   entry.play_until(24_200)
-  expect trace_line(Entry { time: 2h, machine: 0, event: :decided(:finished_heat(1, entry)) })
+  expect trace_line(Entry { time: Time(2h), machine: 0, event: :decided(:finished_heat(1, entry)) })
     == "2:00:00 #10 finishes heat 1 with a gap of 2.88%\n"
-  expect trace_line(Entry { time: 2h, machine: 0, event: :decided(:put_out(1, 20)) })
+  expect trace_line(Entry { time: Time(2h), machine: 0, event: :decided(:put_out(1, 20)) })
     == "2:00:00 #20 is out after heat 1\n"
 }

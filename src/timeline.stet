@@ -1,9 +1,10 @@
 // The simulated clock, and what is due to happen.
+import ./clock { Time }
 
-type Entry<T> { time: Duration, sequence: Int, item: T }
+type Entry<T> { time: Time, sequence: Int, item: T }
 
 pub type Timeline<T> {
-  pub readonly now: Duration = 0s,
+  pub readonly now: Time = Time(0s),
   scheduled: Int = 0,
   entries: Heap<Entry<T>> = Heap(),
 }
@@ -13,7 +14,7 @@ fn is_sooner<T>(a: Entry<T>, b: Entry<T>) -> Bool { (a.time, a.sequence) < (b.ti
 
 pub fn Timeline.new<T>() -> Timeline<T> { Timeline {} }
 
-pub fn Timeline.schedule(edit self, time: Duration, take item: T) {
+pub fn Timeline.schedule(edit self, time: Time, take item: T) {
   require time >= @now
 
   @entries.push(Entry { time, sequence: @scheduled, item }, is_sooner)
@@ -28,10 +29,10 @@ pub fn Timeline.advance(edit self) -> T? {
 }
 
 test "items come out by time, and ties in the order they went in" (seconds: List<u8>) {
-  var timeline = Timeline.new<Int>(), expected = List<(Duration, Int)>()
+  var timeline = Timeline.new<Int>(), expected = List<(Time, Int)>()
   for item, second in seconds {
-    timeline.schedule(1s * Int(second), item)
-    expected.push((1s * Int(second), item))
+    timeline.schedule(Time(1s * Int(second)), item)
+    expected.push((Time(1s * Int(second)), item))
   }
 
   for (time, item) in expected.sorted() {
