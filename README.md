@@ -48,8 +48,10 @@ just that:
     #11      1 ahead   1 reroll     3   35.5  33.2  31.3  4.18   96,800
     Winner: #10
 
-A winner is very likely, not certainly, the fairest of the finalists alone. It says nothing about a
-variant that the ladder dropped and nobody invited.
+A winner needn't be the fairest finalist. Between near-equals either may win, at little cost, since the
+other is about as fair. #3 is fairer than #4 by under 0.1 point, and of 200 finals that had both at the
+top, #3 won 8, #4 won 10 and the rest were undecided. A final also judges only its finalists, so it says
+nothing about a variant that the ladder dropped and nobody invited.
 
 `--final-games` limits the games that the final counts beyond the ladder's, and is 5,000,000 by default.
 If the next heat doesn't fit, the section ends with `Undecided:`, those still in and what that heat
@@ -179,5 +181,5 @@ numbers.
   warning. That `--baseline` changes nothing else in the report or the trace.
 - That the leader is a good one. It's a statistical search, and can miss the very fairest. On ten
   seeds, it's among the best five of an exhaustive playtest that takes over fifty times the games.
-- That a final's winner is the fairest finalist. On those ten seeds, with that playtest's leader
-  invited, it's the winner.
+- That a final finds a clearly fairest finalist. On those ten seeds, with that playtest's leader
+  invited, it's the winner. Between near-equals, either may win.
