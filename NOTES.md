@@ -1,11 +1,7 @@
 # Notes
 
 ## Open questions
-- Which games should BASELINE show when one of its two variants has played more than the other? The
-  ticket doesn't say, and its cases all have equal games. Subtracting their latest gaps would break
-  rule 3, so both rows go back to the last stage or heat that both finished. In the default run, #10
-  is then shown on the 400 games that #0 got, and not on its own 12,100. `--invite` gets a longer
-  comparison.
+None.
 
 ## Rules that must always hold
 1. A variant is promoted only if it ranks in the top fraction of those then finished at its stage.
@@ -54,11 +50,11 @@
   `--help` come from the catalog's size, and from keeping game numbers within range.
 - Every share, gap, gain and margin, in the report and the trace, is its exact value rounded, with an
   exact half going away from zero. So 17.45 is 17.5, and -0.575 is -0.58.
-- The largest office on the worst day may be slow to simulate.
+- An office with many idle machines may be slow to simulate, on any day.
 
 ### The final
 - It starts when the ladder ends. A variant enters once, however often it's invited, and even if it's
-  also a leader.
+  also a leader. It judges only its finalists, even if the ladder dropped a fairer variant.
 - A heat is judged only when everyone still in has finished it. At n games, a finalist is out if its
   gap, in games, exceeds the smallest by more than 3√n, with no rounding. It gets no more batches.
 - The last one in wins, so a lone finalist wins without playing, whatever the budget.
@@ -84,4 +80,5 @@
 - The warning goes by the gain and the margin before either is rounded. So two that print the same may
   have no warning.
 - The section comes just before TOTALS, or with `--verdict` after FINAL and a blank line.
+- A repeated `--baseline` takes its last value, as `--seed` does.
 - A baseline that the playtest doesn't have exits with 2 before any output, and names `--baseline`.
