@@ -147,8 +147,9 @@ The coordinator and the machines:
 - Each order carries the mark of the request or batch that it answers. A machine ignores an order
   unless that's its present mark. A free machine takes up the batch that answers its request.
 - Each round that a machine plays adds to its batch's tally, and never goes past the batch's end.
-- However late the simulated time is, a machine that wakes plans its next wake for later, and a batch
-  goes out with a lease that's still to expire.
+- However late the simulated time is, a batch goes out with a lease that's still to expire, and a
+  machine whose games take any time plans each wake for later than the last. That the office then
+  wakes it is only tested.
 
 Where the proofs stop:
 - They don't cover reading the options, or printing the report. That includes its percentages.
