@@ -166,7 +166,8 @@ numbers.
   with games played afresh. Their finals are compared with a plain version, and their ladders with the
   same run without a final.
 - That a playtest can last any simulated time. Runs whose clocks start as late as 2^120 microseconds do
-  the same things at the same intervals as from zero.
+  the same things at the same intervals as from zero. slow/longest.sh, which takes about an hour and is
+  run by hand, plays a ladder and a final that each end after more than 36,000 simulated years.
 - That a machine stops when it's told to, and that in whole runs no late message stops one whose batch
   has been its own all along.
 - That new variants start in a shuffled order, that every fourth machine is slow and nobody waits for
