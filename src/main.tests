@@ -1,7 +1,23 @@
 // These tests run the real main on a simulated machine.
 import server/scenarios { CommandResult, run_command }
 
-fn with_tool(scene: fn()) { scenarios.run(main, autostart: false, scene) }
+fn run_with(options: Str) -> CommandResult {
+  var result = CommandResult {}
+  scenarios.run(main, autostart: false, () => { result = run_command(options) })
+  result
+}
+
+// What the command prints. It has to succeed, with nothing on standard error.
+fn output_of(options: Str) -> Text {
+  result = run_with(options)
+  expect result.exit_code == 0 and result.stderr == ""
+  result.stdout
+}
+
+fn expect_refusal(options: Str, at_fault: Str) {
+  result = run_with(options)
+  expect result.exit_code == 2 and result.stdout == "" and result.stderr.contains(at_fault)
+}
 
 test "each option reaches the playtest" with scenarios {
   playtest = office.run(
@@ -16,10 +32,7 @@ test "each option reaches the playtest" with scenarios {
 
   plan = "--seed 9 --variants 12 --stages 3 --first-batch 30 --keep-one-in 2"
   conditions = "--machines 5 --crashes 7 --lost 11 --late 13 --repeated 17"
-  with_tool(() => {
-    expect run_command("{plan} {conditions} --leaders 4")
-      == CommandResult { stdout: report.write(playtest, 4) }
-  })
+  expect output_of("{plan} {conditions} --leaders 4") == report.write(playtest, 4)
 }
 
 test "an option that's out of range is refused by name" with scenarios {
@@ -38,10 +51,7 @@ test "an option that's out of range is refused by name" with scenarios {
     ("--final", 1025),
   )
 
-  with_tool(() => {
-    result = run_command("{option} {value}")
-    expect result.exit_code == 2 and result.stdout == "" and result.stderr.contains(option)
-  })
+  expect_refusal("{option} {value}", option)
 }
 
 test "the trace shows a crashed batch resuming elsewhere, and then the same report" with scenarios {
@@ -67,16 +77,13 @@ test "the trace shows a crashed batch resuming elsewhere, and then the same repo
     0:00:44 #0 finishes stage 2 with a gap of 17.3%
     """
 
-  with_tool(() => {
-    plain = run_command(options).stdout
-    expect plain.contains("Games: 100 counted, 125 played\n")
-    expect run_command("{options} --trace") == CommandResult { stdout: "{events}\n\n{plain}" }
-  })
+  plain = output_of(options)
+  expect plain.contains("Games: 100 counted, 125 played\n")
+  expect output_of("{options} --trace") == "{events}\n\n{plain}"
 }
 
 test "the default playtest's final has a winner" with scenarios {
-  options = "--final 10 --verdict"
-  section = """
+  expect output_of("--final 10 --verdict") == """
     FINAL
     heat  games so far  finalists  margin  out
        1        24,200         10    1.93    5
@@ -98,17 +105,13 @@ test "the default playtest's final has a winner" with scenarios {
     Winner: #10
 
     """
-
-  with_tool(() => {
-    expect run_command(options) == CommandResult { stdout: section }
-  })
 }
 
 test "a final on a bad day, with a leader invited and a guest invited twice" with scenarios {
   options =
     "--variants 12 --stages 1 --first-batch 1000 --crashes 30 --lost 30 --late 30 --repeated 30"
       + " --seed 18 --final 3 --invite 0 --invite 10 --invite 0 --verdict"
-  section = """
+  expect output_of(options) == """
     FINAL
     heat  games so far  finalists  margin  out
        1         2,000          4    6.71    1
@@ -128,15 +131,10 @@ test "a final on a bad day, with a leader invited and a guest invited twice" wit
     Winner: #10
 
     """
-
-  with_tool(() => {
-    expect run_command(options) == CommandResult { stdout: section }
-  })
 }
 
 test "a heat that just fits the budget is played" with scenarios {
-  options = "--final 3 --invite 0 --invite 2 --final-games 156800 --verdict"
-  section = """
+  expect output_of("--final 3 --invite 0 --invite 2 --final-games 156800 --verdict") == """
     FINAL
     heat  games so far  finalists  margin  out
        1        24,200          5    1.93    2
@@ -151,15 +149,10 @@ test "a heat that just fits the budget is played" with scenarios {
     The next heat needs 145,200 games, and the budget has 0 left.
 
     """
-
-  with_tool(() => {
-    expect run_command(options) == CommandResult { stdout: section }
-  })
 }
 
 test "a heat that's one game over the budget isn't" with scenarios {
-  options = "--final 3 --invite 0 --invite 2 --final-games 84199 --verdict"
-  section = """
+  expect output_of("--final 3 --invite 0 --invite 2 --final-games 84199 --verdict") == """
     FINAL
     heat  games so far  finalists  margin  out
     variant  2nd seat  3rd seat  heat    wins by seat, %    gap  counted
@@ -172,16 +165,12 @@ test "a heat that's one game over the budget isn't" with scenarios {
     The next heat needs 84,200 games, and the budget has 84,199 left.
 
     """
-
-  with_tool(() => {
-    expect run_command(options) == CommandResult { stdout: section }
-  })
 }
 
 test "a finalist that's behind by just the margin stays in" with scenarios {
   options = "--variants 20 --stages 1 --first-batch 50"
     + " --seed 18 --final 1 --invite 19 --invite 7 --invite 14 --final-games 250 --verdict"
-  section = """
+  expect output_of(options) == """
     FINAL
     heat  games so far  finalists  margin  out
        1           100          4   30.00    1
@@ -194,15 +183,10 @@ test "a finalist that's behind by just the margin stays in" with scenarios {
     The next heat needs 300 games, and the budget has 50 left.
 
     """
-
-  with_tool(() => {
-    expect run_command(options) == CommandResult { stdout: section }
-  })
 }
 
 test "a lone finalist wins without playing" with scenarios {
-  options = "--variants 1 --final 5 --verdict"
-  section = """
+  expect output_of("--variants 1 --final 5 --verdict") == """
     FINAL
     heat  games so far  finalists  margin  out
     variant  2nd seat  3rd seat  heat    wins by seat, %    gap  counted
@@ -210,10 +194,6 @@ test "a lone finalist wins without playing" with scenarios {
     Winner: #0
 
     """
-
-  with_tool(() => {
-    expect run_command(options) == CommandResult { stdout: section }
-  })
 }
 
 test "an option that needs a final, or a guest that isn't there, is refused by name"
@@ -230,10 +210,7 @@ test "an option that needs a final, or a guest that isn't there, is refused by n
     ("--verdict", "--verdict"),
   )
 
-  with_tool(() => {
-    result = run_command(options)
-    expect result.exit_code == 2 and result.stdout == "" and result.stderr.contains(at_fault)
-  })
+  expect_refusal(options, at_fault)
 }
 
 expect cli.parse<Options>("playtest", ["--final", "2"]).terms()?.budget == 5_000_000
@@ -241,22 +218,19 @@ expect cli.parse<Options>("playtest", ["--final", "2"]).terms()?.budget == 5_000
 test "the trace goes on through the final, before the report or the verdict" with scenarios {
   options = "--variants 20 --stages 1 --first-batch 50 --seed 18 --final 1 --invite 14 --invite 19"
     + " --final-games 150"
-  with_tool(() => {
-    verdict = run_command("{options} --verdict").stdout
-    whole = run_command(options).stdout
-    expect whole.contains("\n\n{verdict}\nTOTALS\n")
+  verdict = output_of("{options} --verdict")
+  whole = output_of(options)
+  expect whole.contains("\n\n{verdict}\nTOTALS\n")
 
-    traced = run_command("{options} --trace").stdout
-    events = traced.strip_suffix("\n{whole}") else panic("the report comes last")
-    expect events.contains(" #14 finishes heat 1 with a gap of 33.00%\n")
-    expect events.ends_with(" #14 is out after heat 1\n")
-    expect run_command("{options} --trace --verdict").stdout == "{events}\n{verdict}"
-  })
+  traced = output_of("{options} --trace")
+  events = traced.strip_suffix("\n{whole}") else panic("the report comes last")
+  expect events.contains(" #14 finishes heat 1 with a gap of 33.00%\n")
+  expect events.ends_with(" #14 is out after heat 1\n")
+  expect output_of("{options} --trace --verdict") == "{events}\n{verdict}"
 }
 
 test "a baseline comes just before TOTALS" with scenarios {
-  options = "--variants 6 --stages 1 --first-batch 1000 --leaders 3 --baseline 0"
-  whole = """
+  expect output_of("--variants 6 --stages 1 --first-batch 1000 --leaders 3 --baseline 0") == """
     LADDER
     stage  batch  games so far  finished  promoted
         1  1,000         1,000         6         0
@@ -288,15 +262,10 @@ test "a baseline comes just before TOTALS" with scenarios {
     Messages: 492 sent, 30 lost, 22 late, 21 repeated
 
     """
-
-  with_tool(() => {
-    expect run_command(options) == CommandResult { stdout: whole }
-  })
 }
 
 test "a baseline needn't be among the leaders that are shown" with scenarios {
-  options = "--variants 12 --stages 2 --first-batch 200 --leaders 1 --baseline 5"
-  whole = """
+  expect output_of("--variants 12 --stages 2 --first-batch 200 --leaders 1 --baseline 5") == """
     LADDER
     stage  batch  games so far  finished  promoted
         1    200           200        12         5
@@ -331,15 +300,10 @@ test "a baseline needn't be among the leaders that are shown" with scenarios {
     Messages: 401 sent, 12 lost, 18 late, 16 repeated
 
     """
-
-  with_tool(() => {
-    expect run_command(options) == CommandResult { stdout: whole }
-  })
 }
 
 test "a baseline follows an undecided verdict" with scenarios {
-  options = "--final 3 --invite 0 --final-games 60100 --verdict --baseline 0"
-  sections = """
+  expect output_of("--final 3 --invite 0 --final-games 60100 --verdict --baseline 0") == """
     FINAL
     heat  games so far  finalists  margin  out
        1        24,200          4    1.93    1
@@ -358,15 +322,10 @@ test "a baseline follows an undecided verdict" with scenarios {
     Gain: 13.14 points, give or take 1.93
 
     """
-
-  with_tool(() => {
-    expect run_command(options) == CommandResult { stdout: sections }
-  })
 }
 
 test "a baseline follows a winner's verdict" with scenarios {
-  options = "--seed 4 --final 2 --verdict --baseline 43"
-  sections = """
+  expect output_of("--seed 4 --final 2 --verdict --baseline 43") == """
     FINAL
     heat  games so far  finalists  margin  out
        1        24,200          2    1.93    0
@@ -384,16 +343,12 @@ test "a baseline follows a winner's verdict" with scenarios {
     Gain: 1.40 points, give or take 0.96
 
     """
-
-  with_tool(() => {
-    expect run_command(options) == CommandResult { stdout: sections }
-  })
 }
 
 test "a baseline follows the final in the whole report" with scenarios {
   options =
     "--variants 6 --stages 1 --first-batch 1000 --leaders 2" + " --final 1 --invite 0 --baseline 0"
-  whole = """
+  expect output_of(options) == """
     LADDER
     stage  batch  games so far  finished  promoted
         1  1,000         1,000         6         0
@@ -434,16 +389,12 @@ test "a baseline follows the final in the whole report" with scenarios {
     Messages: 964 sent, 47 lost, 44 late, 37 repeated
 
     """
-
-  with_tool(() => {
-    expect run_command(options) == CommandResult { stdout: whole }
-  })
 }
 
 test "a baseline that ties with the best gains nothing" with scenarios {
   options = "--variants 12 --stages 1 --first-batch 50 --seed 8"
     + " --final 2 --final-games 1 --verdict --baseline 8"
-  sections = """
+  expect output_of(options) == """
     FINAL
     heat  games so far  finalists  margin  out
     variant  2nd seat  3rd seat  heat    wins by seat, %   gap  counted
@@ -460,15 +411,10 @@ test "a baseline that ties with the best gains nothing" with scenarios {
     Too few games to tell which is fairer.
 
     """
-
-  with_tool(() => {
-    expect run_command(options) == CommandResult { stdout: sections }
-  })
 }
 
 test "a baseline that's the best fills both rows" with scenarios {
-  options = "--variants 1 --final 1 --verdict --baseline 0"
-  sections = """
+  expect output_of("--variants 1 --final 1 --verdict --baseline 0") == """
     FINAL
     heat  games so far  finalists  margin  out
     variant  2nd seat  3rd seat  heat    wins by seat, %    gap  counted
@@ -482,10 +428,6 @@ test "a baseline that's the best fills both rows" with scenarios {
     Gain: 0.00 points
 
     """
-
-  with_tool(() => {
-    expect run_command(options) == CommandResult { stdout: sections }
-  })
 }
 
 test "a baseline that the playtest doesn't have is refused by name" with scenarios {
@@ -496,30 +438,23 @@ test "a baseline that the playtest doesn't have is refused by name" with scenari
     "--baseline -1",
   )
 
-  with_tool(() => {
-    result = run_command(options)
-    expect result.exit_code == 2 and result.stdout == "" and result.stderr.contains("--baseline")
-  })
+  expect_refusal(options, "--baseline")
 }
 
 test "--help lists the baseline" with scenarios {
-  with_tool(() => {
-    expect run_command("--help").stdout.contains("\n  --baseline V ")
-  })
+  expect output_of("--help").contains("\n  --baseline V ")
 }
 
 test "a baseline changes nothing else in the report or the trace" with scenarios {
   options = "--variants 12 --stages 3 --first-batch 20 --keep-one-in 2 --crashes 10 --trace"
     + each("", " --final 2 --final-games 2000", " --final 2 --final-games 2000 --verdict")
   variant = each(0, 3, 11)
-  with_tool(() => {
-    plain = run_command(options).stdout
-    output = run_command("{options} --baseline {variant}").stdout
-    (before, some(rest)) = output.cut_text("\nBASELINE\n") else panic("it has the section")
-    (_, some(from_gain)) = rest.cut_text("\nGain: ") else panic("the section has a gain")
-    (_, some(after)) = from_gain.cut('\n') else panic("the gain's line ends")
-    expect before + after.trim_prefix("Too few games to tell which is fairer.\n") == plain
-  })
+  plain = output_of(options)
+  output = output_of("{options} --baseline {variant}")
+  (before, some(rest)) = output.cut_text("\nBASELINE\n") else panic("it has the section")
+  (_, some(from_gain)) = rest.cut_text("\nGain: ") else panic("the section has a gain")
+  (_, some(after)) = from_gain.cut('\n') else panic("the gain's line ends")
+  expect before + after.trim_prefix("Too few games to tell which is fairer.\n") == plain
 }
 
 // #10 has 12,100 games by the end of the ladder, and #0 has 400.
@@ -532,9 +467,7 @@ test "the default playtest's leader is shown on the games that #0 got" with scen
     Gain: 18.25 points, give or take 15.00
     """
 
-  with_tool(() => {
-    expect run_command("--baseline 0").stdout.contains("\n\n{section}\n\nTOTALS\n")
-  })
+  expect output_of("--baseline 0").contains("\n\n{section}\n\nTOTALS\n")
 }
 
 // #10 did badly in its 20 games on the ladder, and wins as a guest. #0 isn't in the final.
@@ -553,21 +486,19 @@ test "a baseline that did better on the shared games gives a gain below zero" wi
 
     """
 
-  with_tool(() => { expect run_command(options).stdout.ends_with(ending) })
+  expect output_of(options).ends_with(ending)
 }
 
 // #3's gap is 237 games in 4,000, which is 5.925 points.
 test "a gap that's an exact half is rounded up" with scenarios {
   row = "#3       nothing   2 ahead    35.5  29.6  35.0  5.93    4,000"
-  with_tool(() => {
-    expect run_command("--baseline 3").stdout.contains("\n{row}\nGain: 4.13 points")
-  })
+  expect output_of("--baseline 3").contains("\n{row}\nGain: 4.13 points")
 }
 
 // The gap is 17.45 points, and the shares are 41.95, 33.55 and 24.5.
 test "an exact half is rounded up in the trace and in the leaders' table" with scenarios {
   options = "--variants 1 --stages 1 --first-batch 2000 --machines 1 --seed 4 --trace"
-  whole = """
+  expect output_of(options) == """
     0:00:00 machine 1 is offered games 1-2000 of #0
     0:00:01 machine 1 plays games 1-25 of #0
     0:00:02 machine 1 plays games 26-50 of #0
@@ -674,16 +605,11 @@ test "an exact half is rounded up in the trace and in the leaders' table" with s
     Messages: 83 sent, 6 lost, 0 late, 3 repeated
 
     """
-
-  with_tool(() => {
-    expect run_command(options) == CommandResult { stdout: whole }
-  })
 }
 
 // #10 is really about 4 points fairer than #3.
 test "a loss on few games has its margin, and a warning" with scenarios {
-  options = "--seed 102 --final 3 --invite 10 --baseline 3 --verdict"
-  sections = """
+  expect output_of("--seed 102 --final 3 --invite 10 --baseline 3 --verdict") == """
     FINAL
     heat  games so far  finalists  margin  out
        1        24,200          4    1.93    1
@@ -706,15 +632,10 @@ test "a loss on few games has its margin, and a warning" with scenarios {
     Too few games to tell which is fairer.
 
     """
-
-  with_tool(() => {
-    expect run_command(options) == CommandResult { stdout: sections }
-  })
 }
 
 test "a gain that's larger than its margin has no warning" with scenarios {
-  options = "--seed 160 --final 1 --baseline 0 --verdict"
-  sections = """
+  expect output_of("--seed 160 --final 1 --baseline 0 --verdict") == """
     FINAL
     heat  games so far  finalists  margin  out
     variant  2nd seat  3rd seat  heat    wins by seat, %   gap  counted
@@ -728,15 +649,10 @@ test "a gain that's larger than its margin has no warning" with scenarios {
     Gain: 33.00 points, give or take 30.00
 
     """
-
-  with_tool(() => {
-    expect run_command(options) == CommandResult { stdout: sections }
-  })
 }
 
 test "a gain that's just its margin has the warning" with scenarios {
-  options = "--variants 20 --stages 1 --seed 18 --leaders 1 --baseline 7"
-  whole = """
+  expect output_of("--variants 20 --stages 1 --seed 18 --leaders 1 --baseline 7") == """
     LADDER
     stage  batch  games so far  finished  promoted
         1    100           100        20         0
@@ -767,15 +683,10 @@ test "a gain that's just its margin has the warning" with scenarios {
     Messages: 156 sent, 7 lost, 11 late, 14 repeated
 
     """
-
-  with_tool(() => {
-    expect run_command(options) == CommandResult { stdout: whole }
-  })
 }
 
 test "a gain that's one game more than its margin doesn't" with scenarios {
-  options = "--variants 20 --stages 1 --seed 18 --final 1 --baseline 14 --verdict"
-  sections = """
+  expect output_of("--variants 20 --stages 1 --seed 18 --final 1 --baseline 14 --verdict") == """
     FINAL
     heat  games so far  finalists  margin  out
     variant  2nd seat  3rd seat  heat    wins by seat, %   gap  counted
@@ -789,16 +700,11 @@ test "a gain that's one game more than its margin doesn't" with scenarios {
     Gain: 31.00 points, give or take 30.00
 
     """
-
-  with_tool(() => {
-    expect run_command(options) == CommandResult { stdout: sections }
-  })
 }
 
 // They're 5.925 and 4.125.
 test "a gap and a gain that are exact halves are rounded the same way" with scenarios {
-  options = "--final 1 --baseline 3 --verdict"
-  sections = """
+  expect output_of("--final 1 --baseline 3 --verdict") == """
     FINAL
     heat  games so far  finalists  margin  out
     variant  2nd seat  3rd seat  heat    wins by seat, %   gap  counted
@@ -813,17 +719,13 @@ test "a gap and a gain that are exact halves are rounded the same way" with scen
     Too few games to tell which is fairer.
 
     """
-
-  with_tool(() => {
-    expect run_command(options) == CommandResult { stdout: sections }
-  })
 }
 
 // It's -0.575.
 test "a loss that's an exact half is rounded away from zero" with scenarios {
   options = "--variants 20 --stages 1 --first-batch 4000 --seed 23 --final 1 --invite 10"
     + " --final-games 600000 --baseline 11 --verdict"
-  sections = """
+  expect output_of(options) == """
     FINAL
     heat  games so far  finalists  margin  out
        1         8,000          2    3.35    0
@@ -846,16 +748,12 @@ test "a loss that's an exact half is rounded away from zero" with scenarios {
     Too few games to tell which is fairer.
 
     """
-
-  with_tool(() => {
-    expect run_command(options) == CommandResult { stdout: sections }
-  })
 }
 
 test "a playtest on the worst day reports its simulated time" with scenarios {
   options = "--machines 1 --crashes 75 --lost 75 --late 75 --repeated 75 --variants 2"
     + " --stages 1 --first-batch 5000"
-  whole = """
+  expect output_of(options) == """
     LADDER
     stage  batch  games so far  finished  promoted
         1  5,000         5,000         2         0
@@ -880,8 +778,4 @@ test "a playtest on the worst day reports its simulated time" with scenarios {
     Messages: 936,924 sent, 702,575 lost, 175,680 late, 175,975 repeated
 
     """
-
-  with_tool(() => {
-    expect run_command(options) == CommandResult { stdout: whole }
-  })
 }
