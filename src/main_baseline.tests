@@ -39,7 +39,7 @@ test "a baseline comes just before TOTALS" with scenarios {
 
 test "a baseline follows the final in the whole report" with scenarios {
   options =
-    "--variants 6 --stages 1 --first-batch 1000 --leaders 2 --final 1 --invite 0" + " --baseline 0"
+    "--variants 6 --stages 1 --first-batch 1000 --leaders 2 --final 1 --invite 0 --baseline 0"
   expect output_of(options) == """
     LADDER
     stage  batch  games so far  finished  promoted

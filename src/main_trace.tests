@@ -43,3 +43,41 @@ test "the trace goes on through the final, before the report or the verdict" wit
   expect events.ends_with(" #14 is out after heat 1\n")
   expect output_of("{options} --trace --verdict") == "{events}\n{verdict}"
 }
+
+// This machine takes 57 ms over a game, so 1.425 seconds over a round.
+test "the trace shows every round of a long batch, at the machine's own pace" with scenarios {
+  var events = "0:00:00 machine 1 is offered games 1-2000 of #0\n"
+  for round in 1..=80 {
+    seconds = round * 1425 / 1000
+    time = "0:0{seconds / 60}:{(seconds % 60).zero_pad(2)}"
+    events += "{time} machine 1 plays games {25 * round - 24}-{25 * round} of #0\n"
+  }
+
+  options = "--variants 1 --stages 1 --first-batch 2000 --machines 1 --seed 4 --trace"
+  expect output_of(options) == events + """
+    0:01:57 #0 finishes stage 1 with a gap of 17.5%
+
+    LADDER
+    stage  batch  games so far  finished  promoted
+        1  2,000         2,000         1         0
+
+    PROMOTIONS, in order. #7(2/9) ranked 2nd of the 9 then finished.
+    None.
+
+    LEADERS, by stage and then by the gap between the best seat and the worst.
+    variant  2nd seat  3rd seat  stage    wins by seat, %   gap  counted  played
+    #0       nothing   nothing       1   42.0  33.6  24.5  17.5    2,000   2,000
+
+    GAMES SPENT, fairest first. #7+25 took 25 more, which were lost or played twice.
+    Stage 1, 2,000 games each:
+      #0
+
+    TOTALS
+    Games: 2,000 counted, 2,000 played
+    Simulated time: 0:01:57
+    Crashes: 0
+    Batches moved to another machine: 0
+    Messages: 83 sent, 6 lost, 0 late, 3 repeated
+
+    """
+}
