@@ -72,6 +72,7 @@ test "an option that needs a final, or a guest that isn't there, is refused by n
     ("--final 3 --final-games 100000001", "--final-games"),
     ("--invite 0", "--invite"),
     ("--final-games 5000000", "--final-games"),
+    ("--final-games 1000 --baseline 0 --trace", "--final-games"),
     ("--verdict", "--verdict"),
   )
 

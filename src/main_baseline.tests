@@ -246,3 +246,23 @@ test "a baseline that's the best fills both rows" with scenarios {
 
     """
 }
+
+test "a repeated baseline takes its last value" with scenarios {
+  options =
+    "--variants 4 --stages 1 --first-batch 500 --final 1 --baseline 0 --baseline 2" + " --verdict"
+  expect output_of(options) == """
+    FINAL
+    heat  games so far  finalists  margin  out
+    variant  2nd seat  3rd seat  heat    wins by seat, %   gap  counted
+    #3       nothing   2 ahead      0   34.2  31.2  34.6  3.40      500
+    Winner: #3
+
+    BASELINE
+    variant  2nd seat  3rd seat    wins by seat, %    gap  counted
+    #3       nothing   2 ahead    34.2  31.2  34.6   3.40      500
+    #2       1 ahead   nothing    39.4  37.4  23.2  16.20      500
+    Gain: 12.80 points, give or take 13.42
+    Too few games to tell which is fairer.
+
+    """
+}

@@ -115,3 +115,43 @@ test "a heat that's one game over the budget isn't played" with scenarios {
 
     """
 }
+
+test "the final's waste is printed with commas, and the ladder's without" with scenarios {
+  options = "--variants 3 --stages 1 --first-batch 2000 --crashes 45 --lost 45 --leaders 2"
+    + " --final 2 --final-games 4000"
+  expect output_of(options) == """
+    LADDER
+    stage  batch  games so far  finished  promoted
+        1  2,000         2,000         3         0
+
+    PROMOTIONS, in order. #7(2/9) ranked 2nd of the 9 then finished.
+    None.
+
+    LEADERS, by stage and then by the gap between the best seat and the worst.
+    variant  2nd seat  3rd seat  stage    wins by seat, %   gap  counted  played
+    #1       nothing   1 ahead       1   38.4  31.5  30.2   8.3    2,000   4,050
+    #0       nothing   nothing       1   42.2  31.1  26.7  15.5    2,000   5,950
+
+    GAMES SPENT, fairest first. #7+25 took 25 more, which were lost or played twice.
+    Stage 1, 2,000 games each:
+      #1+2050 #0+3950 #2+2275
+    Final:
+      #1:2,000+2,775 #0:2,000+2,675
+
+    FINAL
+    heat  games so far  finalists  margin  out
+       1         4,000          2    4.74    1
+    variant  2nd seat  3rd seat  heat    wins by seat, %    gap  counted
+    #1       nothing   1 ahead      1   39.6  30.7  29.7   9.85    4,000
+    #0       nothing   nothing      1   41.7  32.5  25.8  15.90    4,000
+    Winner: #1
+
+    TOTALS
+    Games: 10,000 counted, 23,725 played
+    Simulated time: 5:05:04
+    Crashes: 2,106
+    Batches moved to another machine: 539
+    Messages: 3,677 sent, 1,629 lost, 109 late, 110 repeated
+
+    """
+}

@@ -31,3 +31,55 @@ test "a playtest on the worst day reports its simulated time" with scenarios {
 
     """
 }
+
+test "a small playtest shows the stages that nobody reached, and every variant as a leader"
+    with scenarios {
+  expect output_of("--variants 14 --stages 5 --first-batch 30 --leaders 20") == """
+    LADDER
+    stage  batch  games so far  finished  promoted
+        1     30            30        14         4
+        2     90           120         4         2
+        3    270           390         2         0
+        4    810         1,200         0         0
+        5  2,430         3,630         0         0
+
+    PROMOTIONS, in order. #7(2/9) ranked 2nd of the 9 then finished.
+    Stage 1 to 2:
+      #5(1/3) #4(1/5) #7(3/9) #3(1/12)
+    Stage 2 to 3:
+      #4(1/3) #3(1/4)
+
+    LEADERS, by stage and then by the gap between the best seat and the worst.
+    variant  2nd seat  3rd seat           stage    wins by seat, %   gap  counted  played
+    #3       nothing   2 ahead                3   33.1  31.5  35.4   3.8      390     415
+    #4       nothing   1 reroll               3   42.6  27.7  29.7  14.9      390     390
+    #5       1 ahead   1 ahead                2   42.5  25.8  31.7  16.7      120     120
+    #7       1 reroll  nothing                2   34.2  45.0  20.8  24.2      120     120
+    #0       nothing   nothing                1   40.0  26.7  33.3  13.3       30      35
+    #9       nothing   1 ahead, 1 reroll      1   23.3  40.0  36.7  16.7       30      30
+    #10      1 ahead   2 ahead                1   23.3  40.0  36.7  16.7       30      30
+    #12      2 ahead   1 ahead                1   23.3  46.7  30.0  23.3       30      30
+    #6       2 ahead   nothing                1   40.0  43.3  16.7  26.7       30      30
+    #11      1 ahead   1 reroll               1   20.0  33.3  46.7  26.7       30      30
+    #8       nothing   3 ahead                1   26.7  20.0  53.3  33.3       30      30
+    #2       1 ahead   nothing                1   23.3  56.7  20.0  36.7       30      35
+    #1       nothing   1 ahead                1   50.0  10.0  40.0  40.0       30      30
+    #13      3 ahead   nothing                1   30.0  56.7  13.3  43.3       30      30
+
+    GAMES SPENT, fairest first. #7+25 took 25 more, which were lost or played twice.
+    Stage 3, 390 games each:
+      #3+25 #4
+    Stage 2, 120 games each:
+      #5 #7
+    Stage 1, 30 games each:
+      #0+5 #9 #10 #12 #6 #11 #8 #2+5 #1 #13
+
+    TOTALS
+    Games: 1,320 counted, 1,355 played
+    Simulated time: 0:00:44
+    Crashes: 3
+    Batches moved to another machine: 2
+    Messages: 160 sent, 8 lost, 10 late, 3 repeated
+
+    """
+}

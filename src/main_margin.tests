@@ -96,3 +96,48 @@ test "a loss on few games has its margin, and a warning" with scenarios {
 
     """
 }
+
+test "a loss that's larger than its margin has no warning" with scenarios {
+  options = "--variants 40 --stages 1 --seed 1381 --final 1 --invite 1 --final-games 30000"
+    + " --baseline 20 --verdict"
+  expect output_of(options) == """
+    FINAL
+    heat  games so far  finalists  margin  out
+       1           200          2   21.21    0
+       2           400          2   15.00    0
+       3           800          2   10.61    0
+       4         1,600          2    7.50    0
+       5         3,200          2    5.30    1
+    variant  2nd seat  3rd seat            heat    wins by seat, %    gap  counted
+    #1       nothing   1 ahead                5   40.0  29.9  30.1  10.13    3,200
+    #32      nothing   1 ahead, 2 rerolls     5   29.7  26.1  44.2  18.09    3,200
+    Winner: #1
+
+    BASELINE
+    variant  2nd seat  3rd seat             wins by seat, %    gap  counted
+    #1       nothing   1 ahead             50.0  17.0  33.0  33.00      100
+    #20      1 ahead   1 ahead, 1 reroll   34.0  32.0  34.0   2.00      100
+    Gain: -31.00 points, give or take 30.00
+
+    """
+}
+
+// The gain is 9.481 points, and the margin is 9.477.
+test "a gain that's larger than its margin has no warning, even if they print the same"
+    with scenarios {
+  options = "--variants 6 --stages 1 --first-batch 1002 --seed 31 --final 1 --baseline 2 --verdict"
+  expect output_of(options) == """
+    FINAL
+    heat  games so far  finalists  margin  out
+    variant  2nd seat  3rd seat  heat    wins by seat, %   gap  counted
+    #4       nothing   1 reroll     0   35.3  29.2  35.4  6.19    1,002
+    Winner: #4
+
+    BASELINE
+    variant  2nd seat  3rd seat    wins by seat, %    gap  counted
+    #4       nothing   1 reroll   35.3  29.2  35.4   6.19    1,002
+    #2       1 ahead   nothing    40.1  35.4  24.5  15.67    1,002
+    Gain: 9.48 points, give or take 9.48
+
+    """
+}

@@ -63,3 +63,31 @@ test "a loss that's an exact half is rounded away from zero" with scenarios {
 
     """
 }
+
+// The loss is one game in 20,025.
+test "a loss that rounds to nothing is printed with its minus sign" with scenarios {
+  options = "--variants 20 --stages 1 --first-batch 20025 --seed 1292 --final 1 --invite 19"
+    + " --final-games 2000000 --baseline 10 --verdict"
+  expect output_of(options) == """
+    FINAL
+    heat  games so far  finalists  margin  out
+       1        40,050          2    1.50    0
+       2        80,100          2    1.06    0
+       3       160,200          2    0.75    0
+       4       320,400          2    0.53    0
+       5       640,800          2    0.37    0
+    variant  2nd seat  3rd seat  heat    wins by seat, %   gap  counted
+    #19      1 ahead   3 ahead      5   33.2  31.7  35.1  3.45  640,800
+    #11      1 ahead   1 reroll     5   35.3  33.1  31.5  3.79  640,800
+    Undecided: #19 #11
+    The next heat needs 1,281,600 games, and the budget has 758,450 left.
+
+    BASELINE
+    variant  2nd seat  3rd seat    wins by seat, %   gap  counted
+    #19      1 ahead   3 ahead    33.3  31.6  35.1  3.50   20,025
+    #10      1 ahead   2 ahead    35.3  32.8  31.9  3.50   20,025
+    Gain: -0.00 points, give or take 2.12
+    Too few games to tell which is fairer.
+
+    """
+}

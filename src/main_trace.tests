@@ -81,3 +81,102 @@ test "the trace shows every round of a long batch, at the machine's own pace" wi
 
     """
 }
+
+test "batches go out and move in order, on the ladder and in a final" with scenarios {
+  options = "--variants 6 --stages 2 --keep-one-in 2 --first-batch 10 --machines 4 --crashes 10"
+    + " --seed 212 --final 3 --invite 0 --final-games 200 --baseline 0 --verdict --trace"
+  expect output_of(options) == """
+    0:00:00 machine 3 crashes
+    0:00:00 machine 1 is offered games 1-10 of #4
+    0:00:00 machine 2 is offered games 1-10 of #5
+    0:00:00 machine 4 is offered games 1-10 of #2
+    0:00:00 machine 2 plays games 1-10 of #5
+    0:00:00 machine 1 plays games 1-10 of #4
+    0:00:00 #4 finishes stage 1 with a gap of 60.0%
+    0:00:00 machine 1 is offered games 1-10 of #3
+    0:00:01 machine 1 plays games 1-10 of #3
+    0:00:01 #3 finishes stage 1 with a gap of 30.0%
+    0:00:01 #3 is promoted to stage 2, ranking 1 of 2
+    0:00:01 machine 1 is offered games 11-30 of #3
+    0:00:03 machine 1 plays games 11-30 of #3
+    0:00:03 #3 finishes stage 2 with a gap of 6.7%
+    0:00:03 machine 1 is offered games 1-10 of #1
+    0:00:03 #5 finishes stage 1 with a gap of 70.0%
+    0:00:03 machine 2 is offered games 1-10 of #0
+    0:00:04 machine 1 plays games 1-10 of #1
+    0:00:04 #1 finishes stage 1 with a gap of 20.0%
+    0:00:04 #1 is promoted to stage 2, ranking 1 of 4
+    0:00:04 machine 1 is offered games 11-30 of #1
+    0:00:04 machine 4 plays games 1-10 of #2
+    0:00:04 #2 finishes stage 1 with a gap of 30.0%
+    0:00:04 #2 is promoted to stage 2, ranking 2 of 5
+    0:00:04 machine 4 is offered games 11-30 of #2
+    0:00:04 machine 2 plays games 1-10 of #0
+    0:00:04 #0 finishes stage 1 with a gap of 70.0%
+    0:00:04 #2 moves from machine 4 to machine 2
+    0:00:04 machine 2 is offered games 11-30 of #2
+    0:00:05 machine 1 plays games 11-30 of #1
+    0:00:05 #1 finishes stage 2 with a gap of 23.3%
+    0:00:06 machine 2 plays games 11-30 of #2
+    0:00:06 #2 finishes stage 2 with a gap of 6.7%
+    0:00:06 machine 2 is offered games 31-60 of #2
+    0:00:07 machine 4 is offered games 31-60 of #3
+    0:00:08 machine 2 plays games 31-55 of #2
+    0:00:08 machine 2 plays games 56-60 of #2
+    0:00:08 #2 finishes heat 1 with a gap of 10.00%
+    0:00:08 machine 2 is offered games 31-60 of #1
+    0:00:08 machine 1 is offered games 11-60 of #0
+    0:00:10 machine 1 plays games 11-35 of #0
+    0:00:11 machine 2 is offered games 31-60 of #1
+    0:00:12 machine 1 plays games 36-60 of #0
+    0:00:13 machine 4 is offered games 31-60 of #3
+    0:00:13 machine 2 plays games 31-55 of #1
+    0:00:14 machine 2 plays games 56-60 of #1
+    0:00:14 machine 2 crashes
+    0:00:15 #0 finishes heat 1 with a gap of 43.33%
+    0:00:15 #3 moves from machine 4 to machine 1
+    0:00:15 machine 1 is offered games 31-60 of #3
+    0:00:18 machine 1 plays games 31-55 of #3
+    0:00:18 machine 1 plays games 56-60 of #3
+    0:00:18 machine 1 crashes
+    0:00:23 machine 4 plays games 31-55 of #3
+    0:00:25 machine 4 plays games 56-60 of #3
+    0:00:25 #3 finishes heat 1 with a gap of 3.33%
+    0:00:31 machine 4 crashes
+    0:00:40 machine 2 is offered games 56-60 of #1
+    0:00:41 machine 2 is offered games 56-60 of #1
+    0:00:49 machine 1 restarts
+    0:00:49 machine 1 crashes
+    0:00:58 machine 4 restarts
+    0:01:13 machine 4 crashes
+    0:01:20 #1 moves from machine 2 to machine 1
+    0:01:20 machine 1 is offered games 56-60 of #1
+    0:01:31 machine 4 restarts
+    0:01:33 machine 2 restarts
+    0:01:33 machine 2 crashes
+    0:01:51 machine 3 restarts
+    0:01:51 #1 moves from machine 1 to machine 3
+    0:01:51 machine 3 is offered games 56-60 of #1
+    0:01:51 machine 3 plays games 56-60 of #1
+    0:01:51 #1 finishes heat 1 with a gap of 23.33%
+    0:01:51 #0 is out after heat 1
+
+    FINAL
+    heat  games so far  finalists  margin  out
+       1            60          4   38.73    1
+    variant  2nd seat  3rd seat  heat    wins by seat, %    gap  counted
+    #3       nothing   2 ahead      1   33.3  35.0  31.7   3.33       60
+    #2       1 ahead   nothing      1   36.7  36.7  26.7  10.00       60
+    #1       nothing   1 ahead      1   45.0  33.3  21.7  23.33       60
+    #0       nothing   nothing      1   58.3  26.7  15.0  43.33       60
+    Undecided: #3 #2 #1
+    The next heat needs 180 games, and the budget has 60 left.
+
+    BASELINE
+    variant  2nd seat  3rd seat    wins by seat, %    gap  counted
+    #3       nothing   2 ahead    33.3  35.0  31.7   3.33       60
+    #0       nothing   nothing    58.3  26.7  15.0  43.33       60
+    Gain: 40.00 points, give or take 38.73
+
+    """
+}
