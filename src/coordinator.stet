@@ -233,40 +233,46 @@ fn Coordinator.opening(
   if game_time * 2 < lease.game_time { :held_by_slower } else { none }
 }
 
-// Prefers a later stage, and then a tally with more games, so that new variants come last.
+// With the same opening, the batch with the most games goes first. On the ladder that's one of the
+// latest stage, so new variants come last.
 fn Coordinator.choose(self, now: Time, sender: MachineId, game_time: Duration) -> Batch? {
-  if @final is some(final) { return @choose_from(final.batches(), now, sender, game_time) }
+  claim if result is some(chosen) { @is_unfinished(chosen) }
 
-  offers = @starting_order.filter_map(variant => {
-    if @ladder.is_paused(variant) { return none }
-    opening = try @opening(now, sender, game_time, variant)
-    trial = @ladder.trials[variant]
-    Offer { variant, priority: (Int(opening), -trial.stage, -trial.saved.games) }
-  })
-
-  chosen = (try offers.min_by(offer => offer.priority)).variant
-  Batch { tally: @ladder.trials[chosen].saved, goal: @ladder.goal(chosen) }
-}
-
-type Offer { variant: Variant, priority: (Int, Int, Int) }
-
-fn Coordinator.choose_from(
-  self,
-  batches: [Batch],
-  now: Time,
-  sender: MachineId,
-  game_time: Duration,
-) -> Batch? {
-  claim if result is some(chosen) {
-    batches.has(chosen)
-  } else {
-    every batch in batches { @is_held_by_another(now, sender, batch.tally.variant) }
+  // There's no work only if other machines hold all of it.
+  claim if result is none and @final is some(final) {
+    every batch in final.batches() { @is_held_by_another(now, sender, batch.tally.variant) }
   }
 
-  offers = batches.filter_map(batch => {
-    opening = try @opening(now, sender, game_time, batch.tally.variant)
-    (batch, (Int(opening), -batch.tally.games))
+  claim if result is none and @final is none {
+    every variant in @ladder.unpaused(@starting_order) { @is_held_by_another(now, sender, variant) }
+  }
+
+  var best: Offer? = none
+  @for_each_batch(batch => {
+    opening = @opening(now, sender, game_time, batch.tally.variant) else return
+    priority = (Int(opening), -batch.tally.games)
+    if best is not some(offer) or priority < offer.priority { best = Offer { batch, priority } }
   })
 
-  (try offers.min_by(offer => offer.1)).0
+  best?.batch
+}
+
+spec fn Coordinator.is_unfinished(self, batch: Batch) -> Bool {
+  if @final is some(final) {
+    final.batches().has(batch)
+  } else {
+    batch.tally.variant < @ladder.trials.size and batch == @ladder.batch(batch.tally.variant)
+  }
+}
+
+type Offer { batch: Batch, priority: (Int, Int) }
+
+// Visits the unfinished batches, in the order that breaks a tie between them. Listing the ladder's
+// at every request for work would be slower.
+fn Coordinator.for_each_batch(self, visit: fn(Batch)) {
+  if @final is some(final) {
+    for batch in final.batches() { visit(batch) }
+  } else {
+    for variant in @ladder.unpaused(@starting_order) { visit(@ladder.batch(variant)) }
+  }
 }

@@ -1,4 +1,5 @@
 // The stages, and each variant's saved tally and place on them.
+import ./messages { Batch }
 import ./stage { OneIn, Promotion, Stage }
 import ./tally { Seed, Tally }
 import ./variants { Variant }
@@ -101,6 +102,19 @@ pub fn Ladder.is_paused(self, variant: Variant) -> Bool {
   claim result == @stages[@trials[variant].stage].has_finished(variant)
 
   @trials[variant].saved.games == @goal(variant)
+}
+
+// Those of the variants that have games left to play, in the same order.
+pub fn Ladder.unpaused(self, order: [Variant]) -> List<Variant> {
+  claim every variant in result { order.has(variant) and not @is_paused(variant) }
+  claim every variant in order { @is_paused(variant) or result.has(variant) }
+
+  order.filter(variant => not @is_paused(variant))
+}
+
+// The work that's left for a variant that isn't paused.
+pub fn Ladder.batch(self, variant: Variant) -> Batch {
+  Batch { tally: @trials[variant].saved, goal: @goal(variant) }
 }
 
 // Whether the saved games reach the end of the batch that this tally is from.
