@@ -58,10 +58,6 @@ pub fn Coordinator.new(plan: Plan, edit rng: random.Rng, take terms: Terms? = no
   Coordinator { ladder: Ladder(plan), terms, starting_order }
 }
 
-pub fn Coordinator.is_done(self) -> Bool {
-  if @final is some(final) { final.is_over() } else { @ladder.is_complete() }
-}
-
 spec fn Coordinator.is_held_by_another(
   self,
   now: Time,
@@ -155,34 +151,16 @@ pub fn Coordinator.receive(edit self, now: Time, sender: MachineId, report: Repo
 fn Coordinator.record(edit self, tally: Tally, edit decisions: List<Decision>) {
   claim @is_from_finished_batch(tally) or identical(@leases, old @leases)
 
-  if edit @final is some(final) {
-    :finished(heat, out) = final.record(tally) else return
-    _ = @leases.swap_remove(tally.variant)
-    decisions.push(:finished_heat(heat, tally))
-    for entry in out { decisions.push(:put_out(heat, entry.variant)) }
-    return
-  }
-
-  :finished(at, promotions) = @ladder.record(tally) else return
-  _ = @leases.swap_remove(tally.variant)
-  decisions.push(:ranked(at, tally))
-  for promotion in promotions { decisions.push(:promoted(at, promotion)) }
-  if @terms is some(terms) and @ladder.is_complete() { @final = Final(@ladder, terms) }
+  finishes_batch = @save(tally, edit decisions)
+  if finishes_batch { _ = @leases.swap_remove(tally.variant) }
 }
 
 // Returns false if the batch isn't the sender's any more. The sender may hold the same variant's
 // next batch, and still be playing one that's finished.
 fn Coordinator.renew(edit self, now: Time, sender: MachineId, progress: Tally) -> Bool {
-  edit lease = @leases.get(progress.variant) else return false
-  if lease.holder != sender { return false }
-  is_finished = if @final is some(final) {
-    not final.is_playing_batch_of(progress)
-  } else {
-    @ladder.has_finished_batch_of(progress)
-  }
-
-  if is_finished { return false }
-  lease.expires = now.plus(lease_time)
+  lease = @leases.get(progress.variant) else return false
+  if lease.holder != sender or @has_finished_batch_of(progress) { return false }
+  @leases[progress.variant] = Lease { ..lease, expires: now.plus(lease_time) }
   true
 }
 
@@ -267,6 +245,12 @@ spec fn Coordinator.is_unfinished(self, batch: Batch) -> Bool {
 
 type Offer { batch: Batch, priority: (Int, Int) }
 
+// The leases are the same for the ladder and the final. All that differs between them is below.
+
+pub fn Coordinator.is_done(self) -> Bool {
+  if @final is some(final) { final.is_over() } else { @ladder.is_complete() }
+}
+
 // Visits the unfinished batches, in the order that breaks a tie between them. Listing the ladder's
 // at every request for work would be slower.
 fn Coordinator.for_each_batch(self, visit: fn(Batch)) {
@@ -275,4 +259,31 @@ fn Coordinator.for_each_batch(self, visit: fn(Batch)) {
   } else {
     for variant in @ladder.unpaused(@starting_order) { visit(@ladder.batch(variant)) }
   }
+}
+
+fn Coordinator.has_finished_batch_of(self, tally: Tally) -> Bool {
+  claim result == @is_from_finished_batch(tally)
+
+  if @final is some(final) {
+    final.has_finished_batch_of(tally)
+  } else {
+    @ladder.has_finished_batch_of(tally)
+  }
+}
+
+// Returns true if the tally finishes its batch, which is also the only time that anything is
+// decided.
+fn Coordinator.save(edit self, tally: Tally, edit decisions: List<Decision>) -> Bool {
+  if edit @final is some(final) {
+    :finished(heat, out) = final.record(tally) else return false
+    decisions.push(:finished_heat(heat, tally))
+    for entry in out { decisions.push(:put_out(heat, entry.variant)) }
+  } else {
+    :finished(at, promotions) = @ladder.record(tally) else return false
+    decisions.push(:ranked(at, tally))
+    for promotion in promotions { decisions.push(:promoted(at, promotion)) }
+    if @terms is some(terms) and @ladder.is_complete() { @final = Final(@ladder, terms) }
+  }
+
+  true
 }

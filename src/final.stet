@@ -126,13 +126,13 @@ pub spec fn Final.has_unfinished_batch_for(self, report: Tally) -> Bool {
   }
 }
 
-// Whether this tally is from one of those batches, and not from an earlier heat or the ladder.
-pub fn Final.is_playing_batch_of(self, report: Tally) -> Bool {
-  claim result == @has_unfinished_batch_for(report)
+// Whether this tally is from none of those batches, but from the ladder or one that has ended.
+pub fn Final.has_finished_batch_of(self, report: Tally) -> Bool {
+  claim result == not @has_unfinished_batch_for(report)
 
-  if @is_over() { return false }
-  at = @next.starts.find_where(start => start.variant == report.variant) else return false
-  @next.starts[at].games < report.games and @next.saved[at].games < @next.games
+  if @is_over() { return true }
+  at = @next.starts.find_where(start => start.variant == report.variant) else return true
+  report.games <= @next.starts[at].games or @next.saved[at].games == @next.games
 }
 
 // Heats are numbered from 1.
