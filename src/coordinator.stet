@@ -222,7 +222,9 @@ fn Coordinator.choose(self, now: Time, sender: MachineId, game_time: Duration) -
   }
 
   claim if result is none and @final is none {
-    every variant in @ladder.unpaused(@starting_order) { @is_held_by_another(now, sender, variant) }
+    every variant, trial in @ladder.trials {
+      @ladder.stages[trial.stage].has_finished(variant) or @is_held_by_another(now, sender, variant)
+    }
   }
 
   var best: Offer? = none
@@ -232,6 +234,10 @@ fn Coordinator.choose(self, now: Time, sender: MachineId, game_time: Duration) -
     if best is not some(offer) or priority < offer.priority { best = Offer { batch, priority } }
   })
 
+  prove if best is none and @final is none {
+    every variant in @ladder.unpaused(@starting_order) { @is_held_by_another(now, sender, variant) }
+  }
+
   best?.batch
 }
 
@@ -239,7 +245,9 @@ spec fn Coordinator.is_unfinished(self, batch: Batch) -> Bool {
   if @final is some(final) {
     final.batches().has(batch)
   } else {
-    batch.tally.variant < @ladder.trials.size and batch == @ladder.batch(batch.tally.variant)
+    @ladder.trials.get(batch.tally.variant) is some(trial)
+      and batch.tally == trial.saved
+      and batch.goal == @ladder.stages[trial.stage].games
   }
 }
 
@@ -274,6 +282,8 @@ fn Coordinator.has_finished_batch_of(self, tally: Tally) -> Bool {
 // Returns true if the tally finishes its batch, which is also the only time that anything is
 // decided.
 fn Coordinator.save(edit self, tally: Tally, edit decisions: List<Decision>) -> Bool {
+  claim if result { @is_from_finished_batch(tally) }
+
   if edit @final is some(final) {
     :finished(heat, out) = final.record(tally) else return false
     decisions.push(:finished_heat(heat, tally))

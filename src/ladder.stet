@@ -106,9 +106,6 @@ pub fn Ladder.is_paused(self, variant: Variant) -> Bool {
 
 // Those of the variants that have games left to play, in the same order.
 pub fn Ladder.unpaused(self, order: [Variant]) -> List<Variant> {
-  claim every variant in result { order.has(variant) and not @is_paused(variant) }
-  claim every variant in order { @is_paused(variant) or result.has(variant) }
-
   order.filter(variant => not @is_paused(variant))
 }
 
