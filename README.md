@@ -144,8 +144,8 @@ The coordinator and the machines:
 - A machine that asks is given work, unless every unfinished batch is leased to another machine. A
   *lease* reserves a batch for one machine, until it expires.
 - A machine that reports progress is told to stop, unless its batch is unfinished and leased to it.
-- Each order carries the mark of the request or batch that it answers. A machine ignores an order
-  unless that's its present mark. A free machine takes up the batch that answers its request.
+- Each order repeats the `free_since` of the report that it answers, which is when that machine came
+  free. A machine ignores an order unless that's when it last came free. A free machine takes up the batch that answers its request.
 - Each round that a machine plays adds to its batch's tally, and never goes past the batch's end.
 - However late the simulated time is, a batch goes out with a lease that's still to expire, and a
   machine whose games take any time plans each wake for later than the last. That the office then

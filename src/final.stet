@@ -1,9 +1,8 @@
 // The final, which plays ever longer heats among the ladder's leaders, until one of them is left or
 // the next heat is over the budget.
 import ./heat { Heat, counts_its_cost, has_no_repeats, is_beaten, unbeaten }
-import ./ladder { Ladder, VariantCount, final_standings_are_fair }
+import ./ladder { Ladder, VariantCount, completed_ladder_has_fair_standings, leads }
 import ./messages { Batch }
-import ./stage
 import ./tally { Tally }
 import ./variants { Variant }
 
@@ -74,7 +73,7 @@ pub fn Final.new(ladder: Ladder, terms: Terms) -> Final {
   claim result.entrants == terms.entrants(ladder.standings()) and result.budget == terms.budget
   claim every start in result.next.starts { start == ladder.trials[start.variant].saved }
 
-  proof final_standings_are_fair(ladder)
+  proof completed_ladder_has_fair_standings(ladder)
   entrants = terms.entrants(ladder.standings())
   next = Heat(entrants, 2 * entrants[0].games)
   Final { budget: terms.budget, entrants, next, games_left: terms.budget }
@@ -173,10 +172,6 @@ pub fn Final.record(edit self, report: Tally) -> Outcome {
 // A finalist's tally after the last heat that it played, which is 0 if there was none.
 pub data Placing { heat: Size, tally: Tally }
 
-spec fn is_above(a: Tally, b: Tally) -> Bool {
-  if a.games == b.games { stage.ranks_above(a, b) } else { a.games > b.games }
-}
-
 spec fn Final.is_still_in(self, placing: Placing) -> Bool {
   placing.heat == @judged.size and @next.starts.has(placing.tally)
 }
@@ -197,7 +192,7 @@ spec fn lists_the_beaten(placings: [Placing], heats: [Heat]) -> Bool {
 
 // Every finalist as of the last judged heat, by more games, then smaller gap, then lower number.
 pub fn Final.standings(self) -> List<Placing> {
-  claim every j in 0..result.size, i in 0..j { not is_above(result[j].tally, result[i].tally) }
+  claim every j in 0..result.size, i in 0..j { not leads(result[j].tally, result[i].tally) }
 
   // It lists those that are still in and those that were beaten, and no others.
   claim every tally in @next.starts { result.has(Placing { heat: @judged.size, tally }) }

@@ -153,7 +153,7 @@ pub fn Ladder.record(edit self, report: Tally) -> Outcome {
   claim (result is not :stale) == (old self).needs(report)
   claim if result is :stale { self == old self } else { @trials[report.variant].saved == report }
 
-  claim @continues(old self) and has_same_terms(old @stages, @stages)
+  claim @continues(old self) and has_same_games_and_fractions(old @stages, @stages)
 
   if report.seed != @plan.seed or report.variant >= @trials.size { return :stale }
 
@@ -173,13 +173,13 @@ fn promote_all(edit stages: List<Stage>, edit trials: List<Trial>, at: Size) -> 
   proved require at + 1 < stages.size and is_consistent(stages, trials)
   claim is_consistent(stages, trials)
   claim stages == (old stages).with_item_at(at, stages[at]) and stages[at].is_settled()
-  claim has_only_climbed(old trials, trials) and has_same_terms(old stages, stages)
+  claim has_only_climbed(old trials, trials) and has_same_games_and_fractions(old stages, stages)
   claim stages[at].finished == (old stages)[at].finished
 
   var promotions = List<Promotion>()
   loop {
     invariant is_consistent(stages, trials) and has_only_climbed(old trials, trials)
-    invariant has_same_terms(old stages, stages)
+    invariant has_same_games_and_fractions(old stages, stages)
       and stages[at].finished == (old stages)[at].finished
     invariant stages == (old stages).with_item_at(at, stages[at])
 
@@ -190,7 +190,7 @@ fn promote_all(edit stages: List<Stage>, edit trials: List<Trial>, at: Size) -> 
 }
 
 // No stage's number of games or top fraction has changed.
-spec fn has_same_terms(before: [Stage], after: [Stage]) -> Bool {
+spec fn has_same_games_and_fractions(before: [Stage], after: [Stage]) -> Bool {
   after.size == before.size and every at, rung in before {
     after[at].games == rung.games and after[at].keep_one_in == rung.keep_one_in
   }
@@ -202,9 +202,9 @@ spec fn has_only_climbed(before: [Trial], after: [Trial]) -> Bool {
   }
 }
 
-// One that went further leads one that stopped sooner, so gaps from different stages are never
-// compared.
-spec fn leads(a: Tally, b: Tally) -> Bool {
+// The order of the ladder's standings, and of the final's. One that went further leads one that
+// stopped sooner, so gaps on different numbers of games are never compared.
+pub spec fn leads(a: Tally, b: Tally) -> Bool {
   if a.games == b.games { stage.ranks_above(a, b) } else { a.games > b.games }
 }
 
@@ -250,7 +250,7 @@ pub fn Ladder.standings(self) -> List<Tally> {
 
 // What the publisher reads at the end: every variant is listed with all of its saved games, and
 // none is below one that stopped sooner, or that was less fair at the same stage.
-pub proof fn final_standings_are_fair(ladder: Ladder) {
+pub proof fn completed_ladder_has_fair_standings(ladder: Ladder) {
   require ladder.is_complete()
 
   spec standings = ladder.standings()

@@ -30,7 +30,7 @@ pub data Entry { time: Time, machine: MachineId, event: Event }
 // What the work cost. No node knows all of this, since a crash takes its games with it.
 pub data Costs {
   // For each variant, these include games that were lost or played twice.
-  games_played: List<Int>,
+  games_played_on_ladder: List<Int>,
   games_played_in_final: List<Int> = [],
   crashes: Int = 0,
   moves: Int = 0,
@@ -83,7 +83,7 @@ pub fn run<E>(
 
   var office = Office(plan, conditions, terms)
   zeros = List.filled(plan.variants, 0)
-  var costs = Costs { games_played: zeros, games_played_in_final: zeros }
+  var costs = Costs { games_played_on_ladder: zeros, games_played_in_final: zeros }
   while not office.coordinator.is_done() {
     office.step()
     for entry in office.unseen {
@@ -107,7 +107,7 @@ fn Costs.count(edit self, event: Event, ladder: Ladder) {
   match event {
     // A round of a ladder batch is the ladder's, even if it ends after the final has started.
     :played(variant, first_game, games) => if first_game < ladder.goal(variant) {
-      @games_played[variant] += games
+      @games_played_on_ladder[variant] += games
     } else {
       @games_played_in_final[variant] += games
     }

@@ -70,7 +70,7 @@ fn audit(plan: Plan, conditions: Conditions) -> Playtest {
     }
   }
 
-  expect owed.is_empty() and playtest.costs.games_played == spent
+  expect owed.is_empty() and playtest.costs.games_played_on_ladder == spent
   expect playtest.costs.crashes == log.count(entry => entry.event is :crashed)
   expect playtest.costs.moves == log.count(entry => entry.event is :decided(:moved(_, _)))
   expect playtest.elapsed == log.last()?.time
@@ -118,7 +118,8 @@ test "the worst faults only slow it down" {
 
 test "one sound machine plays no game twice" {
   playtest = audit(small, Conditions { machines: 1 })
-  expect playtest.costs.games_played == playtest.ladder.trials.map(trial => Int(trial.saved.games))
+  expect playtest.costs.games_played_on_ladder
+    == playtest.ladder.trials.map(trial => Int(trial.saved.games))
 }
 
 test "late messages don't make a lone machine play a game twice" {
@@ -127,7 +128,8 @@ test "late messages don't make a lone machine play a game twice" {
     Conditions { machines: 1, network: NetworkFaults { late: 50 } },
   )
 
-  expect playtest.costs.games_played == playtest.ladder.trials.map(trial => Int(trial.saved.games))
+  expect playtest.costs.games_played_on_ladder
+    == playtest.ladder.trials.map(trial => Int(trial.saved.games))
 }
 
 test "later stages are played while the first is still going" {
@@ -302,7 +304,7 @@ fn audit_final(plan: Plan, conditions: Conditions, terms: Terms) -> Playtest {
   expect ending(final) == plain_ending(alone.ladder, terms)
 
   // A round belongs to the ladder if the ladder counted its games.
-  var on_ladder = copy alone.costs.games_played, in_final = List.filled(plan.variants, 0)
+  var on_ladder = copy alone.costs.games_played_on_ladder, in_final = List.filled(plan.variants, 0)
   var played = Set<(Int, Int)>(), finished = List<(Int, Int)>(), out = Set<Int>()
   for entry in log[ladder_log.size..] {
     match entry.event {
@@ -336,7 +338,7 @@ fn audit_final(plan: Plan, conditions: Conditions, terms: Terms) -> Playtest {
   expect finished.sorted()
     == rows.flat_map(row => List.filled_by(row.1, at => (at + 1, row.0))).sorted()
 
-  expect playtest.costs.games_played == on_ladder
+  expect playtest.costs.games_played_on_ladder == on_ladder
     and playtest.costs.games_played_in_final == in_final
   expect playtest.costs.crashes == log.count(entry => entry.event is :crashed)
   expect playtest.costs.moves == log.count(entry => entry.event is :decided(:moved(_, _)))
@@ -386,8 +388,8 @@ test "a round of the ladder is the ladder's waste, though it ends during the fin
   conditions = Conditions { machines: 4 }
   playtest = audit_final(plan, conditions, Terms { leaders: 4, budget: 5000 })
   (alone, _) = run_with_log(plan, conditions)
-  expect alone.costs.games_played == [50, 50, 50, 50]
-  expect playtest.costs.games_played == [75, 75, 50, 50]
+  expect alone.costs.games_played_on_ladder == [50, 50, 50, 50]
+  expect playtest.costs.games_played_on_ladder == [75, 75, 50, 50]
 }
 
 // The same as run_with_log, except that the machines are first switched on at `start`. That stands
@@ -408,7 +410,7 @@ fn run_from(
   while not office.coordinator.is_done() { office.step() }
 
   zeros = List.filled(plan.variants, 0)
-  var costs = Costs { games_played: zeros, games_played_in_final: zeros }
+  var costs = Costs { games_played_on_ladder: zeros, games_played_in_final: zeros }
   for entry in office.unseen { costs.count(entry.event, office.coordinator.ladder) }
   playtest = Playtest {
     ladder: office.coordinator.ladder,

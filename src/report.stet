@@ -69,7 +69,7 @@ fn leaders(playtest: Playtest, count: Size) -> Text {
       shares(entry),
       percent(entry.gap(), entry),
       entry.games.with_commas(),
-      playtest.costs.games_played[entry.variant].with_commas(),
+      playtest.costs.games_played_on_ladder[entry.variant].with_commas(),
     ])
   }
 
@@ -116,7 +116,7 @@ fn games_spent(playtest: Playtest) -> Text {
     if stopped_here.is_empty() { continue }
     text += "Stage {at + 1}, {rung.games.with_noun("game", "games")} each:\n"
     text += wrapped(stopped_here.map(entry => {
-      extra = playtest.costs.games_played[entry.variant] - entry.games
+      extra = playtest.costs.games_played_on_ladder[entry.variant] - entry.games
       if extra == 0 { "#{entry.variant}" } else { "#{entry.variant}+{extra}" }
     }))
   }
@@ -213,7 +213,7 @@ fn gain_lines(comparison: Comparison) -> Text {
 fn totals(playtest: Playtest) -> Text {
   var counted = playtest.ladder.trials.sum(trial => Int(trial.saved.games))
   if playtest.final is some(final) { counted += final.budget - final.games_left }
-  played = playtest.costs.games_played.sum() + playtest.costs.games_played_in_final.sum()
+  played = playtest.costs.games_played_on_ladder.sum() + playtest.costs.games_played_in_final.sum()
   Traffic { sent, lost, late, repeated } = playtest.traffic
   "TOTALS\n"
     + "Games: {counted.with_commas()} counted, {played.with_commas()} played\n"

@@ -16,7 +16,7 @@ fn playtest_of(count: ladder.VariantCount, reports: [(Int, Int)], played: List<I
 
   Playtest {
     ladder,
-    costs: Costs { games_played: played, crashes: 2, moves: 1 },
+    costs: Costs { games_played_on_ladder: played, crashes: 2, moves: 1 },
     traffic: Traffic { sent: 1200, lost: 3, late: 4, repeated: 5 },
     elapsed: Time(1h + 2m + 3.9s),
   }
@@ -185,7 +185,7 @@ fn check_leaders(playtest: Playtest, count: Size) {
     expect is_share(a, entry.wins(:first), entry) and is_share(b, entry.wins(:second), entry)
     expect is_share(c, entry.wins(:third), entry) and is_share(gap, entry.gap(), entry)
     expect read_number(counted) == entry.games
-    expect read_number(played) == playtest.costs.games_played[entry.variant]
+    expect read_number(played) == playtest.costs.games_played_on_ladder[entry.variant]
   }
 }
 
@@ -265,7 +265,12 @@ test "the games spent are printed for every variant, best first" (
 
   expect printed == best_first(playtest).map(trial => {
     variant = Int(trial.saved.variant)
-    (variant, trial.stage + 1, Int(trial.saved.games), playtest.costs.games_played[variant])
+    (
+      variant,
+      trial.stage + 1,
+      Int(trial.saved.games),
+      playtest.costs.games_played_on_ladder[variant],
+    )
   })
 }
 
