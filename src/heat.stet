@@ -99,9 +99,11 @@ pub spec fn unbeaten(field: [Tally]) -> [Tally] {
   field.filter(entry => not is_beaten(entry, field))
 }
 
-// How far apart two gaps on n games may be by luck, in games. Gaps are whole numbers, so rounding
-// 3√n down changes nothing.
-pub fn margin(games: Size) -> Int { (9 * Int(games)).isqrt() }
+// Two gaps on n games may be this many times √n games apart by luck.
+pub const margin_factor = 3
+
+// That margin, in games. Gaps are whole numbers, so rounding it down changes nothing.
+pub fn margin(games: Size) -> Int { (margin_factor * margin_factor * Int(games)).isqrt() }
 
 // The largest gap that stays in.
 fn Heat.cutoff(self) -> Int {

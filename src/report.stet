@@ -2,6 +2,7 @@
 import unicode
 import ./baseline { Comparison }
 import ./clock { Time }
+import ./figures { margin_text, percent }
 import ./final { Final }
 import ./ladder { Ladder }
 import ./network { Traffic }
@@ -67,7 +68,7 @@ fn leaders(playtest: Playtest, count: Size) -> Text {
       bonus_text(setup.third),
       "{playtest.ladder.trials[entry.variant].stage + 1}",
       shares(entry),
-      percent(entry.gap(), entry),
+      percent(entry.gap(), entry.games, 1),
       entry.games.with_commas(),
       playtest.costs.games_played_on_ladder[entry.variant].with_commas(),
     ])
@@ -85,28 +86,7 @@ fn bonus_text(bonus: Bonus) -> Text {
 }
 
 fn shares(entry: Tally) -> Text {
-  Seat.all.map(seat => percent(entry.wins(seat), entry).pad_start(5)).join(" ")
-}
-
-// Figures are rounded in whole numbers, since a float can fall on either side of an exact half. A
-// loss keeps its sign even if it rounds to nothing.
-fn percent(games: Int, of: Tally, places: Int = 1) -> Text {
-  units = games.abs().mul_div(100 * Int(10).pow(places), of.games, :half_up)
-    else panic("a percentage is of some games, and at most all of them")
-  if games < 0 { "-" + decimal_text(units, places) } else { decimal_text(units, places) }
-}
-
-// The margin for two gaps on this many games each, which is 300/√n points.
-fn margin_text(games: Size) -> Text {
-  // This is twice the margin in hundredths, rounded down, so it's odd from each half upward.
-  doubled = (60_000 * 60_000 / games).isqrt()
-  decimal_text((doubled + 1) / 2, 2)
-}
-
-// 593 with two places is 5.93.
-fn decimal_text(units: Size, places: Int) -> Text {
-  one = Int(10).pow(places)
-  "{units / one}.{(units % one).zero_pad(places)}"
+  Seat.all.map(seat => percent(entry.wins(seat), entry.games, 1).pad_start(5)).join(" ")
 }
 
 fn games_spent(playtest: Playtest) -> Text {
@@ -177,7 +157,7 @@ fn result_row(entry: Tally) -> List<Text> {
     bonus_text(setup.second),
     bonus_text(setup.third),
     shares(entry),
-    percent(entry.gap(), entry, 2),
+    percent(entry.gap(), entry.games, 2),
     entry.games.with_commas(),
   ]
 }
@@ -203,7 +183,7 @@ pub fn baseline_section(comparison: Comparison) -> Text uses nothing {
 }
 
 fn gain_lines(comparison: Comparison) -> Text {
-  var text = "Gain: {percent(comparison.gain(), comparison.best, 2)} points"
+  var text = "Gain: {percent(comparison.gain(), comparison.best.games, 2)} points"
   if comparison.best.variant == comparison.baseline.variant { return text + "\n" }
   text += ", give or take {margin_text(comparison.best.games)}\n"
   if comparison.is_within_margin() { text += "Too few games to tell which is fairer.\n" }
@@ -238,11 +218,10 @@ fn event_text(event: Event, machine: Str) -> Text {
     :decided(:assigned(batch)) =>
       "{machine} is offered games {batch.tally.games + 1}-{batch.goal} of #{batch.tally.variant}"
     :decided(:moved(variant, from)) => "#{variant} moves from machine {from + 1} to {machine}"
-    :decided(:ranked(at, entry)) =>
-      "#{entry.variant} finishes stage {at + 1} with a gap of {percent(entry.gap(), entry)}%"
+    :decided(:ranked(at, entry)) => "#{entry.variant} finishes stage {at + 1} with a gap of {percent(entry.gap(), entry.games, 1)}%"
     :decided(:promoted(at, promotion)) => "#{promotion.variant} is promoted to stage {at + 2}, ranking {promotion.rank} of {promotion.among}"
     :decided(:finished_heat(heat, entry)) =>
-      "#{entry.variant} finishes heat {heat} with a gap of {percent(entry.gap(), entry, 2)}%"
+      "#{entry.variant} finishes heat {heat} with a gap of {percent(entry.gap(), entry.games, 2)}%"
     :decided(:put_out(heat, variant)) => "#{variant} is out after heat {heat}"
   }
 }

@@ -1,3 +1,4 @@
+import ./figures { is_margin, is_percent, read_number }
 import ./final { Terms }
 import ./ladder { Plan, Trial }
 import ./network { NetworkFaults }
@@ -118,10 +119,6 @@ fn cells(row: Str) -> List<Text> {
   row.split_text("  ").map(cell => "{cell.trim()}").filter(cell => not cell.is_empty())
 }
 
-fn read_number(text: Str) -> Int {
-  text.trim_prefix("#").replace(",", "").to_int() else panic("it's a number")
-}
-
 fn read_bonus(text: Str) -> Bonus {
   match text.words().list() {
     ["nothing"] => Bonus {}
@@ -133,26 +130,6 @@ fn read_bonus(text: Str) -> Bonus {
     }
     else => panic("it's a bonus")
   }
-}
-
-// Reads a number that has no sign and just this many decimals, in units of the last of them.
-fn read_units(text: Str, places: Int) -> Int {
-  (whole, some(decimals)) = text.cut('.') else panic("it has a point")
-  expect "{read_number(whole).abs()}" == whole and decimals.size == places
-  read_number("{whole}{decimals}")
-}
-
-// The text is the percentage's nearest neighbor, or the one further from zero if they're as near.
-fn is_percent(text: Str, games: Int, of: Int, places: Int) -> Bool {
-  units = read_units(text.trim_prefix("-"), places)
-  doubled = 200 * Int(10).pow(places) * games.abs()
-  text.starts_with("-") == (games < 0) and (2 * units - 1) * of <= doubled < (2 * units + 1) * of
-}
-
-// The same for 300/√n, with each side squared.
-fn is_margin(text: Str, games: Int) -> Bool {
-  units = read_units(text, 2)
-  max(2 * units - 1, 0).pow(2) * games <= 60_000 * 60_000 < (2 * units + 1).pow(2) * games
 }
 
 // A share is printed to one decimal place.
@@ -401,35 +378,6 @@ test "any gain between two variants has its margin, and the warning just if it's
   for variant in 0..40 {
     comparison = baseline.compare(playtest.ladder, playtest.final, variant)
     check_gain(section(baseline_section(comparison), "BASELINE")[3..], comparison)
-  }
-}
-
-test "a loss that rounds to nothing keeps its minus sign" {
-  var entry = Tally(1, 10)
-  entry.play_until(24_200)
-  expect percent(-1, entry, 2) == "-0.00" and percent(0, entry, 2) == "0.00"
-}
-
-type Length = Int where 1 <= it <= 8000
-
-test "any percentage is its exact value, rounded" (length: Length) {
-  var entry = Tally(1, 10)
-  entry.play_until(length)
-  for games in -length..=length {
-    for places in 1..=2 {
-      expect is_percent(percent(games, entry, places), games, length, places)
-    }
-  }
-}
-
-test "any margin is its exact value, rounded" (games: Size) {
-  if games > 0 { expect is_margin(margin_text(games), games) }
-}
-
-// Only a square can have a margin that's an exact half, and beyond these every margin is 0.00.
-test "the margins at and around every square are rounded exactly" {
-  for root in 2..=60_001 {
-    for games in root * root - 1..=root * root + 1 { expect is_margin(margin_text(games), games) }
   }
 }
 
