@@ -1,18 +1,16 @@
 // Writes up a playtest. Stages are numbered from 1 here, and from 0 everywhere else.
-import unicode
 import ./baseline { Comparison }
 import ./clock { Time }
 import ./figures { margin_text, percent }
 import ./final { Final }
 import ./ladder { Ladder }
+import ./layout { Column, count_column, left_column, right_column, table_text, wrapped }
 import ./network { Traffic }
 import ./office { Entry, Event, Playtest }
 import ./race { Bonus, Seat }
 import ./stage { Promotion }
 import ./tally { Tally }
 import ./variants
-
-const line_width = 96
 
 pub fn write(playtest: Playtest, leader_count: Size, comparison: Comparison? = none) -> Text
     uses nothing {
@@ -30,14 +28,18 @@ pub fn write(playtest: Playtest, leader_count: Size, comparison: Comparison? = n
 }
 
 fn ladder_table(ladder: Ladder) -> Text {
-  var rows: List<List<Text>> = [["stage", "batch", "games so far", "finished", "promoted"]]
-  for at, rung in ladder.stages {
-    batch = if at == 0 { rung.games } else { rung.games - ladder.stages[at - 1].games }
-    counts: List<Int> = [at + 1, batch, rung.games, rung.finished.size, rung.promotions.size]
-    rows.push(counts.map(count => count.with_commas()))
-  }
+  stages = ladder.stages
+  batches = List.filled_by(stages.size, at => {
+    if at == 0 { stages[at].games } else { stages[at].games - stages[at - 1].games }
+  })
 
-  "LADDER\n" + unicode.format_table(rows, [:right; 5])
+  "LADDER\n" + table_text([
+    count_column("stage", List.filled_by(stages.size, at => at + 1)),
+    count_column("batch", batches),
+    count_column("games so far", stages.map(rung => rung.games)),
+    count_column("finished", stages.map(rung => rung.finished.size)),
+    count_column("promoted", stages.map(rung => rung.promotions.size)),
+  ])
 }
 
 fn promotions(ladder: Ladder) -> Text {
@@ -56,26 +58,35 @@ fn promotion_text(promotion: Promotion) -> Text {
 }
 
 fn leaders(playtest: Playtest, count: Size) -> Text {
-  var rows: List<List<Text>> = [
-    ["variant", "2nd seat", "3rd seat", "stage", "wins by seat, %", "gap", "counted", "played"],
-  ]
-
-  for entry in playtest.ladder.standings().first_items(count) {
-    setup = variants.setup(entry.variant)
-    rows.push([
-      "#{entry.variant}",
-      bonus_text(setup.second),
-      bonus_text(setup.third),
-      "{playtest.ladder.trials[entry.variant].stage + 1}",
-      shares(entry),
-      percent(entry.gap(), entry.games, 1),
-      entry.games.with_commas(),
-      playtest.costs.games_played_on_ladder[entry.variant].with_commas(),
-    ])
-  }
+  shown = copy playtest.ladder.standings().first_items(count)
+  stages = shown.map(entry => playtest.ladder.trials[entry.variant].stage + 1)
+  played = shown.map(entry => playtest.costs.games_played_on_ladder[entry.variant])
+  columns = variant_columns(shown)
+    + [count_column("stage", stages)]
+    + result_columns(shown, gap_places: 1)
+    + [count_column("played", played)]
 
   "LEADERS, by stage and then by the gap between the best seat and the worst.\n"
-    + unicode.format_table(rows, [:left, :left, :left, :right, :right, :right, :right, :right])
+    + table_text(columns)
+}
+
+// The leaders', the finalists' and the baseline's tables all have these columns, and the next
+// three.
+fn variant_columns(tallies: [Tally]) -> List<Column> {
+  setups = tallies.map(entry => variants.setup(entry.variant))
+  [
+    left_column("variant", tallies.map(entry => "#{entry.variant}")),
+    left_column("2nd seat", setups.map(setup => bonus_text(setup.second))),
+    left_column("3rd seat", setups.map(setup => bonus_text(setup.third))),
+  ]
+}
+
+fn result_columns(tallies: [Tally], gap_places: Int) -> List<Column> {
+  [
+    right_column("wins by seat, %", tallies.map(shares)),
+    right_column("gap", tallies.map(entry => percent(entry.gap(), entry.games, gap_places))),
+    count_column("counted", tallies.map(entry => entry.games)),
+  ]
 }
 
 fn bonus_text(bonus: Bonus) -> Text {
@@ -121,45 +132,21 @@ pub fn verdict(final: Final) -> Text uses nothing {
 }
 
 fn heats_table(final: Final) -> Text {
-  var rows: List<List<Text>> = [["heat", "games so far", "finalists", "margin", "out"]]
-  for at, heat in final.judged {
-    rows.push([
-      "{at + 1}",
-      heat.games.with_commas(),
-      heat.starts.size.with_commas(),
-      margin_text(heat.games),
-      heat.losers().size.with_commas(),
-    ])
-  }
-
-  unicode.format_table(rows, [:right; 5])
+  heats = final.judged
+  table_text([
+    count_column("heat", List.filled_by(heats.size, at => at + 1)),
+    count_column("games so far", heats.map(heat => heat.games)),
+    count_column("finalists", heats.map(heat => heat.starts.size)),
+    right_column("margin", heats.map(heat => margin_text(heat.games))),
+    count_column("out", heats.map(heat => heat.losers().size)),
+  ])
 }
 
 fn finalists_table(final: Final) -> Text {
-  var rows: List<List<Text>> = [
-    ["variant", "2nd seat", "3rd seat", "heat", "wins by seat, %", "gap", "counted"],
-  ]
-
-  for placing in final.standings() {
-    var row = result_row(placing.tally)
-    row.insert(3, "{placing.heat}")
-    rows.push(row)
-  }
-
-  unicode.format_table(rows, [:left, :left, :left, :right, :right, :right, :right])
-}
-
-// The cells that the finalists' table and the baseline's have in common.
-fn result_row(entry: Tally) -> List<Text> {
-  setup = variants.setup(entry.variant)
-  [
-    "#{entry.variant}",
-    bonus_text(setup.second),
-    bonus_text(setup.third),
-    shares(entry),
-    percent(entry.gap(), entry.games, 2),
-    entry.games.with_commas(),
-  ]
+  placings = final.standings()
+  tallies = placings.map(placing => placing.tally)
+  heat = count_column("heat", placings.map(placing => placing.heat))
+  table_text(variant_columns(tallies) + [heat] + result_columns(tallies, gap_places: 2))
 }
 
 fn outcome(final: Final) -> Text {
@@ -171,14 +158,9 @@ fn outcome(final: Final) -> Text {
 }
 
 pub fn baseline_section(comparison: Comparison) -> Text uses nothing {
-  rows: List<List<Text>> = [
-    ["variant", "2nd seat", "3rd seat", "wins by seat, %", "gap", "counted"],
-    result_row(comparison.best),
-    result_row(comparison.baseline),
-  ]
-
+  pair = [comparison.best, comparison.baseline]
   "BASELINE\n"
-    + unicode.format_table(rows, [:left, :left, :left, :right, :right, :right])
+    + table_text(variant_columns(pair) + result_columns(pair, gap_places: 2))
     + gain_lines(comparison)
 }
 
@@ -229,19 +211,4 @@ fn event_text(event: Event, machine: Str) -> Text {
 fn clock_text(time: Time) -> Text {
   seconds = time.micros / 1_000_000
   "{seconds / 3600}:{Int(seconds / 60 % 60).zero_pad(2)}:{Int(seconds % 60).zero_pad(2)}"
-}
-
-// Fills indented lines with the words.
-fn wrapped(words: [Text]) -> Text {
-  var text = "", line = " "
-  for word in words {
-    if line.size + 1 + word.size > line_width {
-      text += line + "\n"
-      line = " "
-    }
-
-    line += " " + word
-  }
-
-  text + line + "\n"
 }

@@ -99,13 +99,6 @@ test "a lone variant leads without a promotion" {
 expect bonus_text(Bonus { head_start: 2, rerolls: 1 }) == "2 ahead, 1 reroll"
 expect bonus_text(Bonus { rerolls: 3 }) == "3 rerolls"
 
-test "wrapping keeps every word, within the width" (count: u8) {
-  words = List.filled_by(Int(count), at => "#{at * at}")
-  text = wrapped(words)
-  expect text.words().map(word => "{word}") == words
-  expect text.lines().all(line => line.size <= line_width)
-}
-
 // The lines below a heading, as far as the next blank one.
 fn section(text: Str, heading: Str) -> List<Text> {
   lines = text.lines()
