@@ -84,8 +84,7 @@ fn main() -> u8 {
       options.baseline.map(variant => baseline.compare(playtest.ladder, playtest.final, variant))
     if options.trace { add("\n") }
     if options.verdict and playtest.final is some(final) {
-      add(report.verdict(final))
-      if comparison is some(pair) { add("\n" + report.baseline_section(pair)) }
+      add(report.verdict(final, comparison))
     } else {
       add(report.write(playtest, options.leaders, comparison))
     }

@@ -21,10 +21,21 @@ pub fn write(playtest: Playtest, leader_count: Size, comparison: Comparison? = n
     games_spent(playtest),
   ]
 
-  if playtest.final is some(final) { sections.push(verdict(final)) }
-  if comparison is some(pair) { sections.push(baseline_section(pair)) }
+  sections.append(verdict_sections(playtest.final, comparison))
   sections.push(totals(playtest))
   sections.join("\n")
+}
+
+// What --verdict prints in place of the whole report.
+pub fn verdict(final: Final, comparison: Comparison?) -> Text uses nothing {
+  verdict_sections(final, comparison).join("\n")
+}
+
+fn verdict_sections(final: Final?, comparison: Comparison?) -> List<Text> {
+  var sections = List<Text>()
+  if final is some(held) { sections.push(final_section(held)) }
+  if comparison is some(pair) { sections.push(baseline_section(pair)) }
+  sections
 }
 
 fn ladder_table(ladder: Ladder) -> Text {
@@ -126,8 +137,8 @@ fn spent_in_final(playtest: Playtest, final: Final) -> Text {
   }))
 }
 
-// The FINAL section. It's given only the final, so it can't depend on how the office fared.
-pub fn verdict(final: Final) -> Text uses nothing {
+// It's given only the final, so it can't depend on how the office fared.
+fn final_section(final: Final) -> Text {
   "FINAL\n" + heats_table(final) + finalists_table(final) + outcome(final)
 }
 
@@ -157,7 +168,7 @@ fn outcome(final: Final) -> Text {
     + "and the budget has {final.games_left.with_commas()} left.\n"
 }
 
-pub fn baseline_section(comparison: Comparison) -> Text uses nothing {
+fn baseline_section(comparison: Comparison) -> Text {
   pair = [comparison.best, comparison.baseline]
   "BASELINE\n"
     + table_text(variant_columns(pair) + result_columns(pair, gap_places: 2))

@@ -402,7 +402,7 @@ test "a playtest that's full of exact halves rounds each of them away from zero"
   check_leaders(playtest, 4)
   final = playtest.final else panic("a final was asked for")
   for place, placing in final.standings() {
-    check_result_row(section(verdict(final), "FINAL")[3 + place], placing.tally)
+    check_result_row(section(final_section(final), "FINAL")[3 + place], placing.tally)
     comparison = baseline.compare(playtest.ladder, final, placing.tally.variant)
     lines = section(baseline_section(comparison), "BASELINE")
     check_result_row(lines[1], comparison.best)
