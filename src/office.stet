@@ -17,6 +17,10 @@ pub data Conditions {
   machines: MachineCount,
   crashes: Percent = 0,  // The chance that a machine crashes as it's about to send a message.
   network: NetworkFaults = NetworkFaults {},
+
+  // When the machines are first switched on. A late start lets a test reach the times of a very
+  // long playtest without playing one.
+  start: Time = Time(0s),
 }
 
 pub type Event =
@@ -124,8 +128,8 @@ fn Office.new(plan: Plan, conditions: Conditions, terms: Terms? = none) -> Offic
   network = Network(conditions.network, random.new(rng.next()))
   for id in 0..conditions.machines {
     game_time = draw_game_time(id, edit rng)
-    desks.push(Desk { game_time, machine: Machine.boot(game_time, timeline.now) })
-    timeline.schedule(timeline.now, :wake(id))
+    desks.push(Desk { game_time, machine: Machine.boot(game_time, conditions.start) })
+    timeline.schedule(conditions.start, :wake(id))
   }
 
   Office { coordinator, desks, network, timeline, crash_chance: conditions.crashes, rng }

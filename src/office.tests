@@ -392,37 +392,6 @@ test "a round of the ladder is the ladder's waste, though it ends during the fin
   expect playtest.costs.games_played_on_ladder == [75, 75, 50, 50]
 }
 
-// The same as run_with_log, except that the machines are first switched on at `start`. That stands
-// in for a playtest that has already gone on for so long.
-fn run_from(
-  start: Time,
-  plan: Plan,
-  conditions: Conditions,
-  terms: Terms? = none,
-) -> (Playtest, List<Entry>) {
-  var office = Office(plan, conditions, terms)
-  office.timeline = Timeline.new<Due>()
-  for id in 0..conditions.machines {
-    office.desks[id].machine = Machine.boot(office.desks[id].game_time, start)
-    office.timeline.schedule(start, :wake(id))
-  }
-
-  while not office.coordinator.is_done() { office.step() }
-
-  zeros = List.filled(plan.variants, 0)
-  var costs = Costs { games_played_on_ladder: zeros, games_played_in_final: zeros }
-  for entry in office.unseen { costs.count(entry.event, office.coordinator.ladder) }
-  playtest = Playtest {
-    ladder: office.coordinator.ladder,
-    final: office.coordinator.final,
-    costs,
-    traffic: office.network.traffic,
-    elapsed: office.timeline.now,
-  }
-
-  (playtest, office.unseen)
-}
-
 // A Duration ends at 320,255,973 hours, and this playtest takes a few hundred more.
 test "a playtest that outlasts 36,000 years ends with its report, and its true time" {
   plan = Plan { ..small, variants: 3, stages: 1, first_batch: 20 }
@@ -430,7 +399,7 @@ test "a playtest that outlasts 36,000 years ends with its report, and its true t
   conditions = Conditions { machines: 1, crashes: 75, network: worst }
   terms = each(none, Terms { leaders: 3, budget: 180 })
   (early, _) = run_with_log(plan, conditions, terms)
-  (late, _) = run_from(Time(1h * 320_255_973), plan, conditions, terms)
+  (late, _) = run_with_log(plan, Conditions { ..conditions, start: Time(1h * 320_255_973) }, terms)
 
   hours = early.elapsed.since(Time(0s)) / 1h
   expect hours > 1
@@ -454,7 +423,7 @@ test "any office does the same things, at the same intervals, however late it st
   terms = if has_final { Terms { leaders: 3, budget: 1000 } } else { none }
   start = Time { micros: i128(1) << bits }.plus(-1s)
   (early, early_log) = run_with_log(plan, conditions, terms)
-  (later, later_log) = run_from(start, plan, conditions, terms)
+  (later, later_log) = run_with_log(plan, Conditions { ..conditions, start }, terms)
 
   expect later_log.map(entry => Entry { ..entry, time: Time(entry.time.since(start)) }) == early_log
   expect Playtest { ..later, elapsed: Time(later.elapsed.since(start)) } == early
