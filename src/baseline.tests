@@ -1,4 +1,5 @@
 import ./final { Terms }
+import ./helpers { played }
 import ./ladder { Plan }
 import ./network { NetworkFaults }
 import ./office { Conditions, Playtest }
@@ -6,13 +7,11 @@ import ./plain_final { plain_ending }
 
 // Both variants' first games, played afresh.
 fn afresh(seed: tally.Seed, best: Variant, baseline: Variant, games: Size) -> Comparison {
-  var a = Tally(seed, best), b = Tally(seed, baseline)
-  a.play_until(games)
-  b.play_until(games)
-  Comparison { best: a, baseline: b }
+  Comparison { best: played(seed, best, games), baseline: played(seed, baseline, games) }
 }
 
-fn playtest_of(plan: Plan, terms: Terms? = none) -> Playtest {
+// It has the command's default machines and faults.
+fn ordinary_playtest(plan: Plan, terms: Terms? = none) -> Playtest {
   network = NetworkFaults { lost: 5, repeated: 5, late: 5 }
   office.run(plan, Conditions { machines: 8, crashes: 1, network }, _ => {}, terms)
 }
@@ -22,26 +21,26 @@ const twelve = Plan { seed: 1, variants: 12, stages: 3, first_batch: 20, keep_on
 
 test "the leader goes back to the stage where the baseline stopped" {
   (baseline, games) = each((3, 140), (1, 140), (9, 60), (10, 20))
-  expect compare(playtest_of(twelve).ladder, none, baseline) == afresh(1, 3, baseline, games)
+  expect compare(ordinary_playtest(twelve).ladder, none, baseline) == afresh(1, 3, baseline, games)
 }
 
 // #10 comes first after 4,480 games, and #4 is out after 1,120.
 const with_guests = Terms { leaders: 1, invited: [10, 11, 4], budget: 20_000 }
 
 test "a finalist is compared on its last heat" {
-  Playtest { ladder, final, .. } = playtest_of(twelve, with_guests)
+  Playtest { ladder, final, .. } = ordinary_playtest(twelve, with_guests)
   (baseline, games) = each((10, 4480), (11, 4480), (4, 1120))
   expect compare(ladder, final, baseline) == afresh(1, 10, baseline, games)
 }
 
 test "a baseline outside the final goes back to the stage where the best guest stopped" {
-  Playtest { ladder, final, .. } = playtest_of(twelve, with_guests)
+  Playtest { ladder, final, .. } = ordinary_playtest(twelve, with_guests)
   expect ladder.trials[1].saved.games == 140
   expect compare(ladder, final, 1) == afresh(1, 10, 1, 20)
 }
 
 test "a final that played no heat leaves just the ladder's results" {
-  Playtest { ladder, final, .. } = playtest_of(twelve, Terms { ..with_guests, budget: 1 })
+  Playtest { ladder, final, .. } = ordinary_playtest(twelve, Terms { ..with_guests, budget: 1 })
   expect compare(ladder, final, 10) == afresh(1, 3, 10, 20)
 }
 
@@ -78,7 +77,7 @@ test "every baseline is compared as the plain version does it" (
   terms =
     asked.map(((leaders, guest, budget)) => Terms { leaders, invited: [guest % count], budget })
   plan = Plan { seed, variants: count, stages, first_batch: 20, keep_one_in: 2 }
-  Playtest { ladder, final, .. } = playtest_of(plan, terms)
+  Playtest { ladder, final, .. } = ordinary_playtest(plan, terms)
   for baseline in 0..count {
     expect compare(ladder, final, baseline) == plain_comparison(ladder, terms, baseline)
   }

@@ -1,3 +1,5 @@
+import ./helpers { played }
+
 // The stages end at 10 and 30 games.
 fn coordinator_of(count: ladder.VariantCount) -> Coordinator {
   var rng = random.new(1)
@@ -5,11 +7,7 @@ fn coordinator_of(count: ladder.VariantCount) -> Coordinator {
   Coordinator(plan, edit rng)
 }
 
-fn played(batch: Batch, games: Size) -> Tally {
-  var tally = batch.tally
-  tally.play_until(games)
-  tally
-}
+fn Batch.tally_at(self, games: Size) -> Tally { played(@tally.seed, @tally.variant, games) }
 
 // Each machine takes 100ms over a game, apart from these.
 const twice_as_quick = 8
@@ -41,28 +39,28 @@ test "each machine gets its own variant, until none is left" {
 test "a machine that has restarted resumes its own batch from the saved tally" {
   var coordinator = coordinator_of(3)
   batch = coordinator.start(0)
-  expect coordinator.receive(Time(1s), 0, :progress(played(batch, 4), Time(0s))) == Response {}
-  expect coordinator.ask(Time(2s), 0) == Batch { tally: played(batch, 4), goal: 10 }
+  expect coordinator.receive(Time(1s), 0, :progress(batch.tally_at(4), Time(0s))) == Response {}
+  expect coordinator.ask(Time(2s), 0) == Batch { tally: batch.tally_at(4), goal: 10 }
 }
 
 test "a silent machine's batch moves, and its late report counts once" {
   var coordinator = coordinator_of(1)
   batch = coordinator.start(0)
-  _ = coordinator.receive(Time(10s), 0, :progress(played(batch, 4), Time(0s)))
+  _ = coordinator.receive(Time(10s), 0, :progress(batch.tally_at(4), Time(0s)))
   expect coordinator.ask(Time(39s), 1) is none
-  expect coordinator.ask(Time(40s), 1) == Batch { tally: played(batch, 4), goal: 10 }
+  expect coordinator.ask(Time(40s), 1) == Batch { tally: batch.tally_at(4), goal: 10 }
 
-  expect coordinator.receive(Time(41s), 0, :progress(played(batch, 8), Time(0s))).order
+  expect coordinator.receive(Time(41s), 0, :progress(batch.tally_at(8), Time(0s))).order
     == :stop(Time(0s))
-  expect coordinator.receive(Time(42s), 1, :progress(played(batch, 6), Time(0s))).order is none
-  expect coordinator.ladder.trials[0].saved == played(batch, 8)
+  expect coordinator.receive(Time(42s), 1, :progress(batch.tally_at(6), Time(0s))).order is none
+  expect coordinator.ladder.trials[0].saved == batch.tally_at(8)
   expect not coordinator.ladder.is_complete()
 
   for sender in [1, 0, 1] {
-    expect coordinator.ask(Time(43s), sender, played(batch, 10)) is none
+    expect coordinator.ask(Time(43s), sender, batch.tally_at(10)) is none
   }
 
-  expect coordinator.ladder.stages[0].finished == [played(batch, 10)]
+  expect coordinator.ladder.stages[0].finished == [batch.tally_at(10)]
   expect coordinator.ladder.is_complete()
 }
 
@@ -71,8 +69,8 @@ test "a promoted variant resumes before a new one starts, while a slow one is st
   _slow = coordinator.start(0)
   first = coordinator.start(1)
   second = coordinator.start(2)
-  expect coordinator.ask(Time(1s), 1, played(first, 10)) is some(fresh) and fresh.tally.games == 0
-  expect coordinator.ask(Time(1s), 2, played(second, 10))
+  expect coordinator.ask(Time(1s), 1, first.tally_at(10)) is some(fresh) and fresh.tally.games == 0
+  expect coordinator.ask(Time(1s), 2, second.tally_at(10))
     == Batch { tally: coordinator.ladder.stages[0].ranking()[0], goal: 30 }
 }
 
@@ -82,11 +80,11 @@ test "a much quicker machine takes a batch over, but only when there's nothing e
   other = coordinator.start(quickest)
   expect other.tally.variant != slow.tally.variant
 
-  _ = coordinator.receive(Time(1s), 0, :progress(played(slow, 4), Time(0s)))
+  _ = coordinator.receive(Time(1s), 0, :progress(slow.tally_at(4), Time(0s)))
   expect coordinator.ask(Time(1s), twice_as_quick) is none
-  expect coordinator.ask(Time(2s), quickest, played(other, 10))
-    == Batch { tally: played(slow, 4), goal: 10 }
-  expect coordinator.receive(Time(3s), 0, :progress(played(slow, 6), Time(0s))).order
+  expect coordinator.ask(Time(2s), quickest, other.tally_at(10))
+    == Batch { tally: slow.tally_at(4), goal: 10 }
+  expect coordinator.receive(Time(3s), 0, :progress(slow.tally_at(6), Time(0s))).order
     == :stop(Time(0s))
   expect coordinator.ask(Time(3s), 0) is none
 }
@@ -126,9 +124,7 @@ fn coordinator_after(reports: [(Variant, Size)]) -> Coordinator {
 }
 
 fn progress(variant: Variant, games: Size) -> Report {
-  var tally = Tally(1, variant)
-  tally.play_until(games)
-  :progress(tally, Time(0s))
+  :progress(played(1, variant, games), Time(0s))
 }
 
 test "unheld batches go out by latest stage, and then by most games" {
@@ -155,7 +151,7 @@ test "a machine gets the batch that it held before one of a later stage, and tha
 test "a lease lasts 30 seconds, and then its batch goes out before a new variant" {
   var coordinator = coordinator_of(9)
   batch = coordinator.start(0)
-  _ = coordinator.receive(Time(0s), 0, :progress(played(batch, 4), Time(0s)))
+  _ = coordinator.receive(Time(0s), 0, :progress(batch.tally_at(4), Time(0s)))
   unreported = coordinator.start(1)
   for sender in 2..5 {
     expect coordinator.ask(Time(29.999s), sender) is some(fresh)
@@ -163,7 +159,7 @@ test "a lease lasts 30 seconds, and then its batch goes out before a new variant
       and fresh.tally.games == 0
   }
 
-  expect coordinator.ask(Time(30s), 5) == Batch { tally: played(batch, 4), goal: 10 }
+  expect coordinator.ask(Time(30s), 5) == Batch { tally: batch.tally_at(4), goal: 10 }
   expect coordinator.ask(Time(30s), 6) == unreported
 }
 
@@ -180,7 +176,7 @@ test "a machine that's still playing a finished batch is stopped, even if it hol
   var coordinator = coordinator_of(2)
   batches = [coordinator.start(0), coordinator.start(1)]
   for batch in batches {
-    _ = coordinator.receive(Time(1s), 7, :progress(played(batch, 10), Time(0s)))
+    _ = coordinator.receive(Time(1s), 7, :progress(batch.tally_at(10), Time(0s)))
   }
 
   promoted = coordinator.ladder.stages[0].promotions[0].variant
@@ -193,7 +189,7 @@ test "a machine that's still playing a finished batch is stopped, even if it hol
   expect coordinator.receive(
     Time(3s),
     sender,
-    :progress(played(batches[sender], 4), Time(0s)),
+    :progress(batches[sender].tally_at(4), Time(0s)),
   ).order == :stop(Time(0s))
 }
 
@@ -219,8 +215,8 @@ test "the final starts when the ladder ends, and resumes the saved tallies" {
     and batches.all(each => each.goal == 6)
 
   // The first to finish waits for the other.
-  expect coordinator.ask(Time(1s), 0, played(batches[0], 6)) is none
-  expect coordinator.ask(Time(2s), 1, played(batches[1], 6))?.goal == 12
+  expect coordinator.ask(Time(1s), 0, batches[0].tally_at(6)) is none
+  expect coordinator.ask(Time(2s), 1, batches[1].tally_at(6))?.goal == 12
   expect coordinator.ladder == ladder and not coordinator.is_done()
 }
 
@@ -257,6 +253,6 @@ test "a finalist's batch moves from a silent machine, or to a much quicker one" 
   expect coordinator.ask(Time(29s), twice_as_quick) is none
 
   (now, sender) = each((Time(31s), 2), (Time(2s), quickest))
-  expect coordinator.ask(now, sender) == Batch { tally: played(batch, 4), goal: 6 }
+  expect coordinator.ask(now, sender) == Batch { tally: batch.tally_at(4), goal: 6 }
   expect coordinator.receive(now, 0, progress(0, 5)).order == :stop(Time(0s))
 }

@@ -1,12 +1,7 @@
 import random
+import ./helpers { numbers, played }
 import ./ladder { Plan }
-import ./plain_final { ending, numbers, plain_ending }
-
-fn played(seed: tally.Seed, variant: Variant, games: Size) -> Tally {
-  var entry = Tally(seed, variant)
-  entry.play_until(games)
-  entry
-}
+import ./plain_final { ending, plain_ending }
 
 // Plays each batch in one place, by the variants' numbers.
 fn completed(plan: Plan) -> Ladder {

@@ -1,18 +1,11 @@
+import ./helpers { numbers, played }
 import ./variants { Variant }
-
-fn played(seed: tally.Seed, variant: Variant, games: Size) -> Tally {
-  var entry = Tally(seed, variant)
-  entry.play_until(games)
-  entry
-}
 
 fn finished(seed: tally.Seed, field: [Variant], games: Size) -> Heat {
   var heat = Heat(field.map(variant => Tally(seed, variant)), games)
   for variant in field { expect heat.record(played(seed, variant, games)) }
   heat
 }
-
-fn numbers(tallies: [Tally]) -> List<Int> { tallies.map(entry => Int(entry.variant)) }
 
 test "a heat resumes each tally, and isn't finished until all of them are" {
   var heat = Heat([played(1, 3, 30), played(1, 5, 10)], 60)

@@ -1,11 +1,10 @@
 // What the tests of the final and of whole runs compare with.
 import ./final { Final, Terms }
+import ./helpers { numbers }
 import ./ladder { Ladder }
 import ./race { Seat }
 import ./tally { Tally }
 import ./variants { Variant }
-
-pub fn numbers(tallies: [Tally]) -> List<Int> { tallies.map(entry => Int(entry.variant)) }
 
 // How a final ends. Each row is a variant, its last heat, its games and its gap.
 pub data Ending { rows: List<(Int, Int, Int, Int)>, still_in: List<Int>, games_left: Int }

@@ -1,5 +1,6 @@
 import ./figures { is_margin, is_percent, read_number }
 import ./final { Terms }
+import ./helpers { played }
 import ./ladder { Plan, Trial }
 import ./network { NetworkFaults }
 import ./office { Conditions, Costs }
@@ -7,24 +8,24 @@ import ./plain_final { plain_ending }
 import ./race { Setup }
 
 // The stages end at 10 and 30 games. Each pair is a variant and how many games it reports.
-fn playtest_of(count: ladder.VariantCount, reports: [(Int, Int)], played: List<Int>) -> Playtest {
+fn scripted_playtest(
+  count: ladder.VariantCount,
+  reports: [(Int, Int)],
+  spent: List<Int>,
+) -> Playtest {
   var ladder = Ladder(Plan { seed: 1, variants: count, stages: 2, first_batch: 10, keep_one_in: 2 })
-  for (variant, games) in reports {
-    var entry = Tally(1, variant)
-    entry.play_until(games)
-    _ = ladder.record(entry)
-  }
+  for (variant, games) in reports { _ = ladder.record(played(1, variant, games)) }
 
   Playtest {
     ladder,
-    costs: Costs { games_played_on_ladder: played, crashes: 2, moves: 1 },
+    costs: Costs { games_played_on_ladder: spent, crashes: 2, moves: 1 },
     traffic: Traffic { sent: 1200, lost: 3, late: 4, repeated: 5 },
     elapsed: Time(1h + 2m + 3.9s),
   }
 }
 
 test "the whole report" {
-  playtest = playtest_of(3, [(0, 10), (1, 10), (2, 10), (0, 30)], [30, 45, 55])
+  playtest = scripted_playtest(3, [(0, 10), (1, 10), (2, 10), (0, 30)], [30, 45, 55])
   expect write(playtest, 2) == """
     LADDER
     stage  batch  games so far  finished  promoted
@@ -57,13 +58,9 @@ test "the whole report" {
 }
 
 test "the end of a report with a final" {
-  var playtest = playtest_of(3, [(0, 10), (1, 10), (2, 10), (0, 30)], [30, 45, 55])
+  var playtest = scripted_playtest(3, [(0, 10), (1, 10), (2, 10), (0, 30)], [30, 45, 55])
   var final = Final(playtest.ladder, Terms { leaders: 1, invited: [2], budget: 100 })
-  for batch in final.batches() {
-    var entry = copy batch.tally
-    entry.play_until(batch.goal)
-    _ = final.record(entry)
-  }
+  for batch in final.batches() { _ = final.record(played(1, batch.tally.variant, batch.goal)) }
 
   playtest.final = final
   playtest.costs.games_played_in_final = [30, 0, 1300]
@@ -92,7 +89,7 @@ test "the end of a report with a final" {
 }
 
 test "a lone variant leads without a promotion" {
-  text = write(playtest_of(1, [(0, 10)], [10]), 10)
+  text = write(scripted_playtest(1, [(0, 10)], [10]), 10)
   expect text.contains("then finished.\nNone.\n") and text.contains("10 games each:\n  #0\n")
 }
 
@@ -147,7 +144,7 @@ fn check_leaders(playtest: Playtest, count: Size) {
 
     // A share of 100.0 is only one space from its neighbor.
     numbers = rows[place][3..].join(" ")
-    [stage, a, b, c, gap, counted, played] = numbers.words().list() else panic("a row is whole")
+    [stage, a, b, c, gap, counted, spent] = numbers.words().list() else panic("a row is whole")
 
     expect read_number(variant) == entry.variant and read_number(stage) == trial.stage + 1
     expect Setup { second: read_bonus(second), third: read_bonus(third) }
@@ -155,7 +152,7 @@ fn check_leaders(playtest: Playtest, count: Size) {
     expect is_share(a, entry.wins(:first), entry) and is_share(b, entry.wins(:second), entry)
     expect is_share(c, entry.wins(:third), entry) and is_share(gap, entry.gap(), entry)
     expect read_number(counted) == entry.games
-    expect read_number(played) == playtest.costs.games_played_on_ladder[entry.variant]
+    expect read_number(spent) == playtest.costs.games_played_on_ladder[entry.variant]
   }
 }
 
@@ -228,8 +225,8 @@ test "the games spent are printed for every variant, best first" (
     counted = read_number(games)
     for word in words {
       (variant, extra) = word.cut('+')
-      played = counted + read_number(extra else "0")
-      printed.push((read_number(variant), read_number(stage), counted, played))
+      spent = counted + read_number(extra else "0")
+      printed.push((read_number(variant), read_number(stage), counted, spent))
     }
   }
 
@@ -431,8 +428,7 @@ test "a time is printed in full, however late it is" (
 }
 
 test "a heat's trace lines give its number, and a gap with two decimals" {
-  var entry = Tally(1, 10)
-  entry.play_until(24_200)
+  entry = played(1, 10, 24_200)
   expect trace_line(Entry { time: Time(2h), machine: 0, event: :decided(:finished_heat(1, entry)) })
     == "2:00:00 #10 finishes heat 1 with a gap of 2.88%\n"
   expect trace_line(Entry { time: Time(2h), machine: 0, event: :decided(:put_out(1, 20)) })

@@ -1,8 +1,4 @@
-fn played(seed: tally.Seed, variant: Variant, games: Size) -> Tally {
-  var entry = Tally(seed, variant)
-  entry.play_until(games)
-  entry
-}
+import ./helpers { played }
 
 test "the smaller gap is fairer, and a tie goes to the milder bonus" {
   mild = played(1, 3, 500)

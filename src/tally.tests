@@ -1,8 +1,4 @@
-fn played(seed: Seed, variant: Variant, games: Size) -> Tally {
-  var tally = Tally(seed, variant)
-  tally.play_until(games)
-  tally
-}
+import ./helpers { played }
 
 test "pausing and resuming changes nothing" (seed: Seed, variant: Variant, batches: List<u8>) {
   var tally = Tally(seed, variant)
