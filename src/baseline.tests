@@ -1,5 +1,5 @@
 import ./final { Terms }
-import ./helpers { played }
+import ./helpers { UpTo, played }
 import ./ladder { Plan }
 import ./network { NetworkFaults }
 import ./office { Conditions, Playtest }
@@ -64,14 +64,10 @@ fn plain_comparison(ladder: Ladder, terms: Terms?, baseline: Variant) -> Compari
   afresh(ladder.plan.seed, best, baseline, games)
 }
 
-type Few = Int where 1 <= it <= 16
-type Steps = Int where 1 <= it <= 3
-type Modest = Int where 1 <= it <= 3000
-
 test "every baseline is compared as the plain version does it" (
   seed: u32,
-  size: (Few, Steps),
-  asked: (Few, Few, Modest)?,
+  size: (UpTo<16>, UpTo<3>),
+  asked: (UpTo<16>, UpTo<16>, UpTo<3000>)?,
 ) {
   (count, stages) = size
   terms =

@@ -1,4 +1,5 @@
-// The report's tests also use these to read its figures back.
+// The report's tests also use the pub functions here, to read its figures back.
+import ./helpers { UpTo }
 
 pub fn read_number(text: Str) -> Int {
   text.trim_prefix("#").replace(",", "").to_int() else panic("it's a number")
@@ -28,9 +29,7 @@ test "a loss that rounds to nothing keeps its minus sign" {
   expect percent(-1, 24_200, 2) == "-0.00" and percent(0, 24_200, 2) == "0.00"
 }
 
-type Length = Int where 1 <= it <= 8000
-
-test "any percentage is its exact value, rounded" (length: Length) {
+test "any percentage is its exact value, rounded" (length: UpTo<8000>) {
   for games in -length..=length {
     for places in 1..=2 {
       expect is_percent(percent(games, length, places), games, length, places)

@@ -1,5 +1,5 @@
 import random
-import ./helpers { numbers, played }
+import ./helpers { UpTo, numbers, played }
 import ./ladder { Plan }
 import ./plain_final { ending, plain_ending }
 
@@ -60,17 +60,14 @@ test "a heat is judged when its last finalist finishes, and one that's out plays
     == [(7, 200), (11, 200), (19, 200)]
 }
 
-type Leaders = Int where 1 <= it <= 14
 type Guest = Int where 0 <= it < 12
-type Short = Int where 1 <= it <= 12
-type Modest = Int where 1 <= it <= 6000
 
 test "reports in any order, and old ones again, end as the plain version does" (
   seed: u32,
-  first_batch: Short,
-  leaders: Leaders,
+  first_batch: UpTo<12>,
+  leaders: UpTo<14>,
   guests: List<Guest>,
-  budget: Modest,
+  budget: UpTo<6000>,
 ) {
   ladder = completed(Plan { seed, variants: 12, stages: 3, first_batch, keep_one_in: 2 })
   terms = Terms { leaders, invited: guests.map(guest => Variant(guest)), budget }

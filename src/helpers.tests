@@ -2,6 +2,9 @@
 import ./tally { Seed, Tally }
 import ./variants { Variant }
 
+// A generated number whose bound shows where it's used.
+pub type UpTo<most> = Int where 1 <= it <= most
+
 // The variant's tally after its first games.
 pub fn played(seed: Seed, variant: Variant, games: Size) -> Tally {
   var entry = Tally(seed, variant)

@@ -1,3 +1,4 @@
+import ./helpers { UpTo }
 import ./plain_final { Ending, ending, plain_ending }
 import ./race { Seat }
 import ./report
@@ -82,16 +83,13 @@ fn audit(plan: Plan, conditions: Conditions) -> Playtest {
   playtest
 }
 
-type Few = Int where 1 <= it <= 16
-type Short = Int where 1 <= it <= 60
-type Steps = Int where 1 <= it <= 3
 type Fraction = Int where 2 <= it <= 4
 type Chance = Int where 0 <= it <= 50
 
 test "any office follows the rules, and finishes" (
   seed: u32,
-  size: (Few, Steps, Short, Fraction),
-  machines: Few,
+  size: (UpTo<16>, UpTo<3>, UpTo<60>, Fraction),
+  machines: UpTo<16>,
   faults: (Chance, Chance, Chance, Chance),
 ) {
   (count, stages, first_batch, keep_one_in) = size
@@ -276,7 +274,7 @@ fn audit_stops(seed: u32, conditions: Conditions, terms: Terms? = none) {
 
 test "no office stops a machine whose batch is still its own" (
   seed: u32,
-  machines: Few,
+  machines: UpTo<16>,
   faults: (Chance, Chance, Chance, Chance),
 ) {
   (crashes, lost, repeated, late) = faults
@@ -346,14 +344,12 @@ fn audit_final(plan: Plan, conditions: Conditions, terms: Terms) -> Playtest {
   playtest
 }
 
-type Modest = Int where 1 <= it <= 3000
-
 test "any office plays the same final as the plain version" (
   seed: u32,
-  size: (Few, Steps, Short),
-  machines: Few,
+  size: (UpTo<16>, UpTo<3>, UpTo<60>),
+  machines: UpTo<16>,
   faults: (Chance, Chance, Chance, Chance),
-  asked: (Few, Few, Modest),
+  asked: (UpTo<16>, UpTo<16>, UpTo<3000>),
 ) {
   (count, stages, first_batch) = size
   (crashes, lost, repeated, late) = faults
@@ -413,7 +409,7 @@ type Bits = Int where 20 <= it <= 120
 test "any office does the same things, at the same intervals, however late it starts" (
   seed: u32,
   bits: Bits,
-  machines: Few,
+  machines: UpTo<16>,
   faults: (Chance, Chance, Chance, Chance),
   has_final: Bool,
 ) {

@@ -1,6 +1,6 @@
 import ./figures { is_margin, is_percent, read_number }
 import ./final { Terms }
-import ./helpers { played }
+import ./helpers { UpTo, played }
 import ./ladder { Plan, Trial }
 import ./network { NetworkFaults }
 import ./office { Conditions, Costs }
@@ -166,14 +166,16 @@ test "a seat that won every game has a share of 100" {
   check_leaders(stormy_playtest(plan), 20)
 }
 
-type Few = Int where 1 <= it <= 40
-type Steps = Int where 1 <= it <= 4
-
-fn plan_of(seed: u32, count: Few, stages: Steps) -> Plan {
+fn plan_of(seed: u32, count: UpTo<40>, stages: UpTo<4>) -> Plan {
   Plan { seed, variants: count, stages, first_batch: 30, keep_one_in: 2 }
 }
 
-test "the leaders read back as the best trials" (seed: u32, count: Few, stages: Steps, shown: Few) {
+test "the leaders read back as the best trials" (
+  seed: u32,
+  count: UpTo<40>,
+  stages: UpTo<4>,
+  shown: UpTo<40>,
+) {
   check_leaders(stormy_playtest(plan_of(seed, count, stages)), shown)
 }
 
@@ -192,7 +194,7 @@ fn groups(lines: [Text]) -> List<(Text, List<Text>)> {
   found
 }
 
-test "every stage and promotion is printed" (seed: u32, count: Few, stages: Steps) {
+test "every stage and promotion is printed" (seed: u32, count: UpTo<40>, stages: UpTo<4>) {
   playtest = stormy_playtest(plan_of(seed, count, stages))
   text = write(playtest, 1)
   rows = section(text, "LADDER")[1..].map(row => cells(row).map(cell => read_number(cell)))
@@ -215,8 +217,8 @@ test "every stage and promotion is printed" (seed: u32, count: Few, stages: Step
 
 test "the games spent are printed for every variant, best first" (
   seed: u32,
-  count: Few,
-  stages: Steps,
+  count: UpTo<40>,
+  stages: UpTo<4>,
 ) {
   playtest = stormy_playtest(plan_of(seed, count, stages))
   var printed = List<(Int, Int, Int, Int)>()
@@ -241,14 +243,12 @@ test "the games spent are printed for every variant, best first" (
   })
 }
 
-type Modest = Int where 1 <= it <= 20_000
-
 test "a final reads back as the plain version's" (
   seed: u32,
-  count: Few,
-  stages: Steps,
-  finalists: Few,
-  budget: Modest,
+  count: UpTo<40>,
+  stages: UpTo<4>,
+  finalists: UpTo<40>,
+  budget: UpTo<20_000>,
 ) {
   terms = Terms { leaders: finalists, invited: [count - 1], budget }
   playtest = stormy_playtest(plan_of(seed, count, stages), terms)
@@ -325,9 +325,9 @@ fn check_gain(lines: [Text], comparison: Comparison) {
 
 test "a baseline reads back on equal games, with a gain that's the difference of its gaps" (
   seed: u32,
-  count: Few,
-  stages: Steps,
-  asked: (Few, Modest)?,
+  count: UpTo<40>,
+  stages: UpTo<4>,
+  asked: (UpTo<40>, UpTo<20_000>)?,
 ) {
   terms = asked.map(((leaders, budget)) => Terms { leaders, invited: [count - 1], budget })
   playtest = stormy_playtest(plan_of(seed, count, stages), terms)
@@ -355,13 +355,11 @@ test "a baseline reads back on equal games, with a gain that's the difference of
   }
 }
 
-type Brief = Int where 1 <= it <= 150
-
 // On so few games the gains fall on both sides of the margin, and a guest that wins can show a
 // loss.
 test "any gain between two variants has its margin, and the warning just if it's within that" (
   seed: u32,
-  first_batch: Brief,
+  first_batch: UpTo<150>,
 ) {
   plan = Plan { seed, variants: 40, stages: 2, first_batch, keep_one_in: 4 }
   playtest = stormy_playtest(plan, Terms { leaders: 1, invited: [10, 11, 19], budget: 20_000 })
