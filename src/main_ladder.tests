@@ -2,6 +2,44 @@
 import server/scenarios
 import ./main { output_of }
 
+test "the playtest that README.md shows prints just that report" with scenarios {
+  expect output_of("--variants 20 --stages 3 --first-batch 500 --leaders 3") == """
+    LADDER
+    stage  batch  games so far  finished  promoted
+        1    500           500        20         8
+        2  1,500         2,000         8         2
+        3  4,500         6,500         2         0
+
+    PROMOTIONS, in order. #7(2/9) ranked 2nd of the 9 then finished.
+    Stage 1 to 2:
+      #11(1/3) #10(2/6) #3(2/9) #5(4/12) #9(5/15) #19(4/17) #12(5/18) #1(4/19)
+    Stage 2 to 3:
+      #10(1/3) #11(2/6)
+
+    LEADERS, by stage and then by the gap between the best seat and the worst.
+    variant  2nd seat  3rd seat  stage    wins by seat, %  gap  counted  played
+    #10      1 ahead   2 ahead       3   34.6  33.1  32.4  2.2    6,500   6,750
+    #11      1 ahead   1 reroll      3   34.8  33.3  31.9  2.9    6,500   6,500
+    #19      1 ahead   3 ahead       2   33.2  31.8  35.1  3.3    2,000   2,050
+
+    GAMES SPENT, fairest first. #7+25 took 25 more, which were lost or played twice.
+    Stage 3, 6,500 games each:
+      #10+250 #11
+    Stage 2, 2,000 games each:
+      #19+50 #3 #1+25 #9+25 #5+50 #12+25
+    Stage 1, 500 games each:
+      #18+25 #8+25 #4 #7+25 #2 #14 #0 #6 #17+50 #13 #15 #16
+
+    TOTALS
+    Games: 31,000 counted, 31,550 played
+    Simulated time: 0:14:51
+    Crashes: 21
+    Batches moved to another machine: 11
+    Messages: 2,272 sent, 128 lost, 102 late, 107 repeated
+
+    """
+}
+
 test "a playtest on the worst day reports its simulated time" with scenarios {
   options = "--machines 1 --crashes 75 --lost 75 --late 75 --repeated 75 --variants 2"
     + " --stages 1 --first-batch 5000"

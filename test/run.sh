@@ -17,10 +17,10 @@ expect_variants default 324
 expect_line default '^ +5 +8,100 +12,100 +[1-9][0-9]* +0$'
 "$PROGRAM" | diff default -
 
-# This is the row that README.md shows.
+# #10 leads it.
 expect_line default '^#10 +1 ahead +2 ahead +5 +35\.1 +33\.0 +31\.9 +3\.2 +12,100 +12,200$'
 
-# So is this baseline, which adds its section and nothing else.
+# The baseline that README.md shows adds its section and nothing else.
 "$PROGRAM" --baseline 0 > baseline
 expect_line baseline '^Gain: 18\.25 points, give or take 15\.00$'
 sed '/^BASELINE$/,/^$/d' baseline | diff default -
