@@ -1,6 +1,7 @@
 import ./helpers { numbers, played }
 
 // Its stages end at 1, 3 and 7 games. After one game all gaps tie, so variants rank by number.
+// With its seed, a tally is `played(1, variant, games)`.
 const small = Plan { seed: 1, variants: 4, stages: 3, first_batch: 1, keep_one_in: 2 }
 
 test "each batch is longer than the one before" {

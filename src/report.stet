@@ -81,8 +81,7 @@ fn leaders(playtest: Playtest, count: Size) -> Text {
     + table_text(columns)
 }
 
-// The leaders', the finalists' and the baseline's tables all have these columns, and the next
-// three.
+// The leaders', the finalists' and the baseline's tables share these and the result columns.
 fn variant_columns(tallies: [Tally]) -> List<Column> {
   setups = tallies.map(entry => variants.setup(entry.variant))
   [
